@@ -1,0 +1,96 @@
+// What the user lists about a trial, and the ways in which that list can be wrong.
+
+pub type Treatment = control | treated
+
+pub fn Treatment.other(self) -> Treatment {
+  claim result != self
+
+  match self {
+    :control => :treated
+    :treated => :control
+  }
+}
+
+// A staggered site switches at most once, from control to treated.
+pub type Pattern = back_and_forth | staggered
+
+// `no_treatment` keeps a site on control. `no_switching` keeps it on what it had in the period
+// before, which is control if the blackout begins with the trial.
+pub type BlackoutKind = no_treatment | no_switching
+
+// Covers the periods from first to last, including both. With no site, it covers every site.
+pub data Blackout { first: Int, last: Int, site: Text? = none, kind: BlackoutKind = :no_treatment }
+
+pub fn Blackout.applies_to(self, site: Str) -> Bool {
+  if @site is some(name) { name == site } else { true }
+}
+
+// How many periods in a row a site may stay on one treatment.
+pub data RunLimits { shortest: Int = 1, longest: Int? = none }
+
+pub data Plan {
+  sites: List<Text>,
+  // How many periods the trial has. They're numbered from 0.
+  periods: Int,
+  pattern: Pattern,
+  // How many periods a treatment's effect lingers for after the one in which it was given.
+  lookback: Int,
+  blackouts: List<Blackout> = [],
+  treated_runs: RunLimits = RunLimits {},
+  control_runs: RunLimits = RunLimits {},
+}
+
+pub fn Plan.run_limits(self, treatment: Treatment) -> RunLimits {
+  match treatment {
+    :control => @control_runs
+    :treated => @treated_runs
+  }
+}
+
+// A blackout is named by its position in the plan's list.
+pub type PlanProblem =
+  | no_sites
+  | repeated_site(Text)
+  | no_periods
+  | negative_lookback
+  | bad_run_limits(Treatment)
+  | bad_blackout_periods(Int)
+  | unknown_blackout_site(Int)
+
+PlanProblem is Shown {
+  fn text(self) -> Text {
+    match self {
+      :no_sites => "the plan has no sites"
+      :repeated_site(site) => "the site {site} is listed twice"
+      :no_periods => "the plan needs at least one period"
+      :negative_lookback => "the lookback can't be negative"
+      :bad_run_limits(treatment) => "{treatment.name} runs need 1 <= shortest <= longest"
+      :bad_blackout_periods(at) => "blackout {at} needs 0 <= first <= last < periods"
+      :unknown_blackout_site(at) => "blackout {at} names a site that isn't in the plan"
+    }
+  }
+}
+
+pub fn validate(plan: Plan) fails PlanProblem {
+  if plan.sites.is_empty() { fail :no_sites }
+  if plan.periods < 1 { fail :no_periods }
+  if plan.lookback < 0 { fail :negative_lookback }
+
+  var sites = Set<Text>()
+  for site in plan.sites {
+    if sites.has(site) { fail :repeated_site(site) }
+    sites.add(site)
+  }
+
+  for treatment in Treatment.all {
+    limits = plan.run_limits(treatment)
+    is_reversed = limits.longest is some(longest) and longest < limits.shortest
+    if limits.shortest < 1 or is_reversed { fail :bad_run_limits(treatment) }
+  }
+
+  // A misspelled site, or periods that were counted from 1, would leave the real ones unprotected.
+  for at, blackout in plan.blackouts {
+    if not (0 <= blackout.first <= blackout.last < plan.periods) { fail :bad_blackout_periods(at) }
+    if blackout.site is some(site) and not sites.has(site) { fail :unknown_blackout_site(at) }
+  }
+}
