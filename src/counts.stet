@@ -1,0 +1,36 @@
+// Counts the ways to fill 0 periods, 1 period and so on. The counts are kept as running totals, so
+// that adding up those that a run of any allowed length would leave takes one subtraction.
+
+import big { Nat }
+import ./calendar { Lengths }
+import ./plan { Treatment }
+
+// totals[n] is the sum of the counts for fewer than n periods.
+pub type Counts { totals: List<Nat> }
+
+pub fn Counts.new() -> Counts { Counts { totals: [Nat.zero()] } }
+
+// Adds the count for one more period.
+pub fn Counts.push(edit self, count: Nat) { @totals.push(@totals[@totals.size - 1].add(count)) }
+
+pub fn Counts.at(self, periods: Int) -> Nat { minus(@totals[periods + 1], @totals[periods]) }
+
+// Returns the ways to fill what's left of `periods` when a run of one of these lengths is taken
+// off.
+pub fn Counts.beside_run(self, periods: Int, run: Lengths) -> Nat {
+  if run.longest < run.shortest { return Nat.zero() }
+  minus(@totals[periods - run.shortest + 1], @totals[periods - run.longest])
+}
+
+pub fn minus(whole: Nat, part: Nat) -> Nat {
+  whole.checked_sub(part) else panic("a count of schedules is less than a part of it")
+}
+
+pub data ByTreatment { control: Counts = Counts.new(), treated: Counts = Counts.new() }
+
+pub fn ByTreatment.of(self, treatment: Treatment) -> edit Counts {
+  match treatment {
+    :control => @control
+    :treated => @treated
+  }
+}

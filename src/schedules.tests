@@ -1,0 +1,42 @@
+import ./model { SmallPlan, allowed_rows }
+import ./plan { Blackout, Plan, RunLimits }
+
+fn open_plan(periods: Int) -> Plan {
+  Plan { sites: ["north"], periods, pattern: :back_and_forth, lookback: 0 }
+}
+
+fn schedules_of(plan: Plan) -> Schedules { Schedules.new(Calendar.new(plan, "north")) }
+
+test "the count is the model's" (small: SmallPlan) {
+  plan = small.plan()
+  expect schedules_of(plan).count() == Nat.from_u64(u64(allowed_rows(plan, "north").size))
+}
+
+test "a count can outgrow any machine word" {
+  expect schedules_of(open_plan(200)).count() == Nat.from_u64(2).pow(200)
+}
+
+test "a staggered site can start in any period, or never" {
+  expect schedules_of(Plan { ..open_plan(200), pattern: :staggered }).count() == Nat.from_u64(201)
+}
+
+test "a blackout that outlasts the longest control run leaves no schedule" {
+  plan = Plan {
+    ..open_plan(10),
+    blackouts: [Blackout { first: 2, last: 5 }],
+    control_runs: RunLimits { longest: 3 },
+  }
+
+  expect schedules_of(plan).count().is_zero()
+}
+
+test "run limits may be far longer than the trial" {
+  huge = Int.max_value()
+  plan = Plan {
+    ..open_plan(5),
+    treated_runs: RunLimits { shortest: huge },
+    control_runs: RunLimits { longest: huge },
+  }
+
+  expect schedules_of(plan).count() == Nat.from_u64(1)
+}
