@@ -22,6 +22,14 @@ pub fn Counts.beside_run(self, periods: Int, run: Lengths) -> Nat {
   minus(@totals[periods - run.shortest + 1], @totals[periods - run.longest])
 }
 
+// Numbers the ways that beside_run counts, and finds the one with this rank. Returns how many
+// periods its run leaves, and its rank among the ways to fill those.
+pub fn Counts.locate(self, periods: Int, run: Lengths, rank: Nat) -> (Int, Nat) {
+  position = @totals[periods - run.longest].add(rank)
+  left = @totals.partition_point(total => total.compare(position) <= 0) - 1
+  (left, minus(position, @totals[left]))
+}
+
 pub fn minus(whole: Nat, part: Nat) -> Nat {
   whole.checked_sub(part) else panic("a count of schedules is less than a part of it")
 }

@@ -2,6 +2,7 @@
 // counted run by run, and never listed.
 
 import big { Nat }
+import random { Rng }
 import ./calendar { Calendar }
 import ./counts { ByTreatment }
 import ./plan { Treatment }
@@ -36,4 +37,39 @@ pub fn Schedules.new(calendar: Calendar) -> Schedules {
 
 pub fn Schedules.count(self) -> Nat {
   @endings.control.at(@calendar.periods).add(@endings.treated.at(@calendar.periods))
+}
+
+// Returns one of the schedules, each equally likely. There has to be at least one.
+pub fn Schedules.draw(self, edit rng: Rng) -> List<Treatment> {
+  @with_rank(below(@count(), edit rng))
+}
+
+// Each rank from 0 to count() - 1 gives a different schedule.
+fn Schedules.with_rank(self, rank: Nat) -> List<Treatment> {
+  var left = @calendar.periods, treatment = Treatment.control, rest = rank
+  if rank.checked_sub(@endings.control.at(left)) is some(past_control) {
+    treatment = :treated
+    rest = past_control
+  }
+
+  var treatments = List<Treatment>()
+  while left > 0 {
+    lengths = @calendar.lengths_from(treatment, treatments.size)
+    (left, rest) = @endings.of(treatment.other()).locate(left, lengths, rest)
+    treatments.grow_to(@calendar.periods - left, treatment)
+    treatment = treatment.other()
+  }
+
+  treatments
+}
+
+// Draws again until the number fits, since taking a remainder would favor the low ones.
+fn below(limit: Nat, edit rng: Rng) -> Nat {
+  require not limit.is_zero()
+
+  loop {
+    limbs = List.filled_by(limit.limbs.size, _ => rng.next())
+    number = Nat.from_limbs(limbs).low_bits(limit.bit_length())
+    if number.compare(limit) < 0 { return number }
+  }
 }

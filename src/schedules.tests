@@ -1,3 +1,4 @@
+import random
 import ./model { SmallPlan, allowed_rows }
 import ./plan { Blackout, Plan, RunLimits }
 
@@ -39,4 +40,24 @@ test "run limits may be far longer than the trial" {
   }
 
   expect schedules_of(plan).count() == Nat.from_u64(1)
+}
+
+test "the ranks give each of the model's schedules exactly once" (small: SmallPlan) {
+  plan = small.plan()
+  schedules = schedules_of(plan)
+  allowed = allowed_rows(plan, "north")
+  ranked = List.filled_by(allowed.size, rank => schedules.with_rank(Nat.from_u64(u64(rank))))
+  expect Set.of(ranked) == Set.of(allowed)
+}
+
+test "each third of the ranks is drawn as often, whether they take one word or several" {
+  third = Nat.from_u64(1).shl(each(0, 62, 63, 200))
+  var rng = random.new(1), hits = [0; 3]
+  for _ in 0..3000 {
+    division = below(third.mul(Nat.from_u64(3)), edit rng).div_rem(third) else panic("third is 0")
+    hits[Int(division.quotient.to_u64() else panic("the rank is too large"))] += 1
+  }
+
+  // That's about four standard deviations.
+  expect hits.all(count => 900 <= count <= 1100)
 }
