@@ -2,7 +2,12 @@
 
 pub module
 
+import random
+import ./src/calendar { Calendar }
+import ./src/clean
 import ./src/plan as plans
+import ./src/rules
+import ./src/schedules { Schedules }
 
 pub type Plan = plans.Plan
 pub type Pattern = plans.Pattern
@@ -11,3 +16,95 @@ pub type Blackout = plans.Blackout
 pub type BlackoutKind = plans.BlackoutKind
 pub type RunLimits = plans.RunLimits
 pub type PlanProblem = plans.PlanProblem
+pub type Breach = rules.Breach
+
+// Each site's treatment in each period.
+pub type Schedule = Map<Text, List<Treatment>>
+
+pub type ScheduleProblem = missing_site(Text) | unknown_site(Text) | breach(Text, Breach)
+
+ScheduleProblem is Shown {
+  fn text(self) -> Text {
+    match self {
+      :missing_site(site) => "the schedule leaves out {site}"
+      :unknown_site(site) => "the schedule has {site}, which isn't in the plan"
+      :breach(site, breach) => "the plan doesn't allow the schedule for {site}: {breach}"
+    }
+  }
+}
+
+// A plan that's known to allow a schedule for every site.
+pub type Design { pub readonly plan: Plan, groups: List<Group> }
+
+// The sites that have one calendar, by their positions in the plan. Exact counts take memory in
+// proportion to the square of the periods, so they aren't kept. A call that needs them works them
+// out for one group at a time.
+type Group { calendar: Calendar, members: List<Int> }
+
+pub fn Design.new(plan: Plan) -> Design fails PlanProblem {
+  claim if succeeds { identical(result.plan, plan) }
+
+  plans.validate(plan)
+
+  var sharing = Map<Calendar, List<Int>>()
+  for at, site in plan.sites { sharing.get_or_insert(Calendar.new(plan, site), []).push(at) }
+
+  var groups = List<Group>()
+  for calendar, members in sharing {
+    if Schedules.new(calendar).count().is_zero() { fail :impossible(plan.sites[members[0]]) }
+    groups.push(Group { calendar, members })
+  }
+
+  Design { plan, groups }
+}
+
+// Draws each site's schedule independently, from all that the plan allows it, each equally likely.
+// The same plan and seed give the same schedule.
+pub fn Design.draw(self, seed: i128) -> Schedule {
+  claim is_allowed(@plan, result)
+
+  var schedule = Map.of(@plan.sites, site => (site, List<Treatment>()))
+  for group in @groups {
+    schedules = Schedules.new(group.calendar)
+    for member in group.members {
+      var rng = random.stream(seed, member)
+      schedule[@plan.sites[member]] = schedules.draw(edit rng)
+    }
+  }
+
+  @check(schedule) catch problem { panic("drew a schedule that breaks the plan: {problem}") }
+  schedule
+}
+
+// Fails unless the design could have drawn this schedule. Use it on one that was saved or edited.
+pub fn Design.check(self, schedule: Schedule) fails ScheduleProblem {
+  claim succeeds == is_allowed(@plan, schedule)
+
+  for site in @plan.sites {
+    treatments = schedule.get(site) else fail :missing_site(site)
+    if rules.find_breach(@plan, site, treatments) is some(breach) { fail :breach(site, breach) }
+  }
+
+  known = Set.of(@plan.sites)
+  for site, _ in schedule {
+    if not known.has(site) { fail :unknown_site(site) }
+  }
+}
+
+// Returns, for each of a site's periods, the treatment that it's clean under, or none if it isn't
+// clean. A period that's clean may still be excluded from the estimate.
+pub fn Design.clean_periods(self, treatments: [Treatment]) -> List<Treatment?> {
+  claim result.size == treatments.size
+  claim every period, mark in result {
+    mark == clean.clean_under(treatments, period, @plan.lookback)
+  }
+
+  clean.mark(treatments, @plan.lookback)
+}
+
+// Whether the schedule has just the plan's sites, and each of them keeps the plan's rules.
+pub spec fn is_allowed(plan: Plan, schedule: Schedule) -> Bool {
+  (every site in plan.sites {
+    schedule.get(site) is some(treatments) and rules.keeps_rules(plan, site, treatments)
+  }) and every site, _ in schedule { plan.sites.has(site) }
+}

@@ -56,6 +56,7 @@ pub type PlanProblem =
   | bad_run_limits(Treatment)
   | bad_blackout_periods(Int)
   | unknown_blackout_site(Int)
+  | impossible(Text)
 
 PlanProblem is Shown {
   fn text(self) -> Text {
@@ -67,6 +68,7 @@ PlanProblem is Shown {
       :bad_run_limits(treatment) => "{treatment.name} runs need 1 <= shortest <= longest"
       :bad_blackout_periods(at) => "blackout {at} needs 0 <= first <= last < periods"
       :unknown_blackout_site(at) => "blackout {at} names a site that isn't in the plan"
+      :impossible(site) => "no schedule for {site} keeps both its blackouts and the run limits"
     }
   }
 }

@@ -1,0 +1,71 @@
+import ./src/helpers { row }
+import ./src/model { SmallPlan, allowed_rows }
+
+fn fortnight() -> Plan {
+  Plan {
+    sites: ["north", "south", "west"],
+    periods: 14,
+    pattern: :back_and_forth,
+    lookback: 1,
+    blackouts: [Blackout { first: 5, last: 6, site: "south" }],
+    treated_runs: RunLimits { shortest: 2, longest: 4 },
+    control_runs: RunLimits { shortest: 2 },
+  }
+}
+
+// Returns none if the model agrees that the plan is impossible.
+fn design_for(plan: Plan) -> Design? {
+  stuck = plan.sites.first_where(site => allowed_rows(plan, site).is_empty())
+  if stuck is some(site) {
+    expect Design.new(plan) fails :impossible(named) and named == site
+    return none
+  }
+
+  Design.new(plan)
+}
+
+test "a plan is refused just if it's impossible, and its draws are the model's" (
+  small: SmallPlan,
+  seed: Int,
+) {
+  design = design_for(small.plan()) else return
+  schedule = design.draw(seed)
+  expect schedule.keys() == ["north", "south"]
+  for site, treatments in schedule { expect allowed_rows(design.plan, site).has(treatments) }
+}
+
+test "an invalid plan makes no design" {
+  expect Design.new(Plan { ..fortnight(), periods: 6 }) fails :bad_blackout_periods(0)
+}
+
+test "sites with the same rules are drawn independently and evenly" {
+  design = Design.new(Plan { sites: ["a", "b"], periods: 2, pattern: :staggered, lookback: 0 })
+  var seen = Map<List<List<Treatment>>, Int>()
+  for seed in 0..1800 { seen.increment(design.draw(seed).values()) }
+
+  // Each of the 3 * 3 pairs is expected 200 times, with a standard deviation of 13.
+  expect seen.size == 9 and seen.all((_, count) => 150 <= count <= 250)
+}
+
+// Users may keep just the seed, so a change here would pair their outcomes with the wrong schedule.
+test "a seed keeps its schedule" {
+  expect Design.new(fortnight()).draw(2027).values()
+    == [row("...###....####"), row(".......####..."), row("..###...##..##")]
+}
+
+test "a schedule that was edited is checked against the plan" {
+  design = Design.new(fortnight())
+  var schedule = design.draw(1)
+  design.check(schedule)
+
+  schedule["east"] = row("..............")
+  expect design.check(schedule) fails :unknown_site("east")
+  schedule["south"] = row("....##........")
+  expect design.check(schedule) fails :breach("south", :blackout(5))
+  _ = schedule.swap_remove("north")
+  expect design.check(schedule) fails :missing_site("north")
+}
+
+test "clean periods follow the plan's lookback" {
+  expect Design.new(fortnight()).clean_periods(row("..##")) == [none, :control, none, :treated]
+}
