@@ -5,6 +5,7 @@ pub module
 import random
 import ./src/calendar { Calendar }
 import ./src/clean
+import ./src/exposure
 import ./src/plan as plans
 import ./src/rules
 import ./src/schedules { Schedules }
@@ -17,6 +18,8 @@ pub type BlackoutKind = plans.BlackoutKind
 pub type RunLimits = plans.RunLimits
 pub type PlanProblem = plans.PlanProblem
 pub type Breach = rules.Breach
+pub type Chance = exposure.Chance
+pub type Exposure = exposure.Exposure
 
 // Each site's treatment in each period.
 pub type Schedule = Map<Text, List<Treatment>>
@@ -100,6 +103,13 @@ pub fn Design.clean_periods(self, treatments: [Treatment]) -> List<Treatment?> {
   }
 
   clean.mark(treatments, @plan.lookback)
+}
+
+// Returns each period's exact chances of being clean, or none if the site isn't in the plan. Every
+// call counts the site's schedules afresh, so keep the list.
+pub fn Design.exposures(self, site: Str) -> List<Exposure>? {
+  if not @plan.sites.has(site) { return none }
+  exposure.by_period(Schedules.new(Calendar.new(@plan, site)), @plan.lookback)
 }
 
 // Whether the schedule has just the plan's sites, and each of them keeps the plan's rules.

@@ -69,3 +69,14 @@ test "a schedule that was edited is checked against the plan" {
 test "clean periods follow the plan's lookback" {
   expect Design.new(fortnight()).clean_periods(row("..##")) == [none, :control, none, :treated]
 }
+
+test "each site has its own exposure chances" {
+  design = Design.new(Plan { ..fortnight(), pattern: :staggered, treated_runs: RunLimits {} })
+  expect design.exposures("east") is none
+
+  // North starts in one of periods 0 and 2 to 13, or never, and south in 7 to 13, or never.
+  expect design.exposures("north") is some(north)
+    and "{north[8].treated} {north[8].control}" == "1/2 3/7"
+  expect design.exposures("south") is some(south)
+    and "{south[8].treated} {south[8].control}" == "1/8 3/4"
+}

@@ -9,12 +9,17 @@ pub type Calendar {
   treated_runs: RunLimits,
   control_runs: RunLimits,
   is_frozen: List<Bool>,
-  // For each period, how many in a row may be treated, beginning with it.
+  // For each period, how many in a row may be treated, beginning with it or ending with it.
   treatable_from: List<Int>,
+  treatable_through: List<Int>,
 }
 
 // The lengths that a run may have, including both ends. There are none if longest < shortest.
 pub data Lengths { shortest: Int, longest: Int }
+
+pub fn Lengths.longer_than(self, periods: Int) -> Lengths {
+  Lengths { ..self, shortest: max(@shortest, periods + 1) }
+}
 
 // The plan has to be a valid one.
 pub fn Calendar.new(plan: Plan, site: Str) -> Calendar {
@@ -34,6 +39,7 @@ pub fn Calendar.new(plan: Plan, site: Str) -> Calendar {
     control_runs: plan.control_runs,
     is_frozen,
     treatable_from: streaks(is_treatable.reversed()).reversed(),
+    treatable_through: streaks(is_treatable),
   }
 }
 
@@ -61,6 +67,14 @@ pub fn Calendar.lengths_from(self, treatment: Treatment, first: Int) -> Lengths 
   match treatment {
     :treated => fit(@treated_runs, @treatable_from[first])
     :control => fit(@control_runs, @periods - first)
+  }
+}
+
+// The lengths of a run whose last period is `last`.
+pub fn Calendar.lengths_through(self, treatment: Treatment, last: Int) -> Lengths {
+  match treatment {
+    :treated => fit(@treated_runs, @treatable_through[last])
+    :control => fit(@control_runs, last + 1)
   }
 }
 

@@ -77,3 +77,7 @@ fn is_allowed(plan: Plan, site: Str, row: [Treatment]) -> Bool {
     limits.shortest <= run.size <= (limits.longest else run.size)
   })
 }
+
+pub fn is_clean(row: [Treatment], period: Int, lookback: Int, treatment: Treatment) -> Bool {
+  period >= lookback and row[period - lookback..period + 1].all(given => given == treatment)
+}

@@ -8,9 +8,9 @@ import ./counts { ByTreatment }
 import ./plan { Treatment }
 
 pub type Schedules {
-  calendar: Calendar,
+  pub readonly calendar: Calendar,
   // The ways to fill the trial's last n periods, beginning with a new run of each treatment.
-  endings: ByTreatment,
+  pub readonly endings: ByTreatment,
 }
 
 pub fn Schedules.new(calendar: Calendar) -> Schedules {

@@ -1,0 +1,56 @@
+import ./model { SmallPlan, allowed_rows, is_clean }
+import ./plan { Blackout, Plan, RunLimits }
+
+fn exposures_of(plan: Plan) -> List<Exposure> {
+  by_period(Schedules.new(Calendar.new(plan, "north")), plan.lookback)
+}
+
+fn chance(ways: Int, out_of: Int) -> Chance {
+  Chance { ways: Nat.from_u64(u64(ways)), out_of: Nat.from_u64(u64(out_of)) }
+}
+
+fn expect_model_chances(plan: Plan) {
+  rows = allowed_rows(plan, "north")
+  if rows.is_empty() { return }
+
+  expect exposures_of(plan) == List.filled_by(plan.periods, period => Exposure {
+    control: chance(rows.count(row => is_clean(row, period, plan.lookback, :control)), rows.size),
+    treated: chance(rows.count(row => is_clean(row, period, plan.lookback, :treated)), rows.size),
+  })
+}
+
+test "each chance is the share of the model's schedules" (small: SmallPlan) {
+  expect_model_chances(small.plan())
+}
+
+// Generated plans are often too tight to allow many schedules, and these aren't.
+test "the chances are the model's wherever a blackout falls" {
+  first = each(0..8)
+  expect_model_chances(Plan {
+    sites: ["north"],
+    periods: 9,
+    pattern: each(:back_and_forth, :staggered),
+    lookback: each(0..3),
+    blackouts: [Blackout { first, last: first + 1, kind: each(:no_treatment, :no_switching) }],
+    treated_runs: each(RunLimits {}, RunLimits { shortest: 2, longest: 3 }),
+    control_runs: each(RunLimits { shortest: 2 }, RunLimits { longest: 4 }),
+  })
+}
+
+test "with no rules, a period is clean when lookback + 1 fair coins agree" {
+  exposures =
+    exposures_of(Plan { sites: ["north"], periods: 300, pattern: :back_and_forth, lookback: 2 })
+  expect exposures[..2].all(early => early.control.is_zero() and early.treated.is_zero())
+  expect exposures[2..].all(later => later.control == later.treated and "{later.treated}" == "1/8")
+}
+
+test "a chance that's too small for a float still isn't zero" {
+  exposures =
+    exposures_of(Plan { sites: ["north"], periods: 1200, pattern: :back_and_forth, lookback: 1199 })
+  expect not exposures[1199].treated.is_zero() and exposures[1199].treated.to_float() == 0.0
+}
+
+test "a chance prints in lowest terms" {
+  expect "{chance(6, 16)} {chance(0, 5)} {chance(5, 5)}" == "3/8 0/1 1/1"
+  expect chance(6, 16).to_float() == 0.375
+}
