@@ -9,6 +9,7 @@ import ./src/exposure
 import ./src/plan as plans
 import ./src/rules
 import ./src/schedules { Schedules }
+import ./src/standing as standings { Standing }
 
 pub type Plan = plans.Plan
 pub type Pattern = plans.Pattern
@@ -20,6 +21,8 @@ pub type PlanProblem = plans.PlanProblem
 pub type Breach = rules.Breach
 pub type Chance = exposure.Chance
 pub type Exposure = exposure.Exposure
+pub type Exclusion = standings.Exclusion
+pub type ExclusionReason = standings.ExclusionReason
 
 // Each site's treatment in each period.
 pub type Schedule = Map<Text, List<Treatment>>
@@ -37,12 +40,17 @@ ScheduleProblem is Shown {
 }
 
 // A plan that's known to allow a schedule for every site.
-pub type Design { pub readonly plan: Plan, groups: List<Group> }
+pub type Design {
+  pub readonly plan: Plan,
+  groups: List<Group>,
+  // For each of the plan's sites, the position of its group.
+  group_of: List<Int>,
+}
 
 // The sites that have one calendar, by their positions in the plan. Exact counts take memory in
 // proportion to the square of the periods, so they aren't kept. A call that needs them works them
 // out for one group at a time.
-type Group { calendar: Calendar, members: List<Int> }
+type Group { calendar: Calendar, members: List<Int>, standings: List<Standing> }
 
 pub fn Design.new(plan: Plan) -> Design fails PlanProblem {
   claim if succeeds { identical(result.plan, plan) }
@@ -52,13 +60,17 @@ pub fn Design.new(plan: Plan) -> Design fails PlanProblem {
   var sharing = Map<Calendar, List<Int>>()
   for at, site in plan.sites { sharing.get_or_insert(Calendar.new(plan, site), []).push(at) }
 
-  var groups = List<Group>()
+  var groups = List<Group>(), group_of = List.filled(plan.sites.size, 0)
   for calendar, members in sharing {
-    if Schedules.new(calendar).count().is_zero() { fail :impossible(plan.sites[members[0]]) }
-    groups.push(Group { calendar, members })
+    schedules = Schedules.new(calendar)
+    if schedules.count().is_zero() { fail :impossible(plan.sites[members[0]]) }
+
+    for member in members { group_of[member] = groups.size }
+    exposures = exposure.by_period(schedules, plan.lookback)
+    groups.push(Group { calendar, members, standings: exposures.map(standings.standing_of) })
   }
 
-  Design { plan, groups }
+  Design { plan, groups, group_of }
 }
 
 // Draws each site's schedule independently, from all that the plan allows it, each equally likely.
@@ -110,6 +122,17 @@ pub fn Design.clean_periods(self, treatments: [Treatment]) -> List<Treatment?> {
 pub fn Design.exposures(self, site: Str) -> List<Exposure>? {
   if not @plan.sites.has(site) { return none }
   exposure.by_period(Schedules.new(Calendar.new(@plan, site)), @plan.lookback)
+}
+
+// Lists the periods that no estimate covers, since they could never be clean under both treatments.
+// They're in the order of the plan's sites, and then of time.
+pub fn Design.excluded(self) -> List<Exclusion> {
+  var excluded = List<Exclusion>()
+  for at, site in @plan.sites {
+    excluded.append(standings.exclusions(site, @groups[@group_of[at]].standings))
+  }
+
+  excluded
 }
 
 // Whether the schedule has just the plan's sites, and each of them keeps the plan's rules.

@@ -1,5 +1,5 @@
 import ./src/helpers { row }
-import ./src/model { SmallPlan, allowed_rows }
+import ./src/model { SmallPlan, allowed_rows, can_be_clean }
 
 fn fortnight() -> Plan {
   Plan {
@@ -79,4 +79,47 @@ test "each site has its own exposure chances" {
     and "{north[8].treated} {north[8].control}" == "1/2 3/7"
   expect design.exposures("south") is some(south)
     and "{south[8].treated} {south[8].control}" == "1/8 3/4"
+}
+
+test "the first lookback, a blackout and the lookback after it are excluded" {
+  expect Design.new(fortnight()).excluded().map(exclusion => "{exclusion}") == [
+    "period 0 at north can never be clean",
+    "period 0 at south can never be clean",
+    "period 5 at south can never be clean and treated",
+    "period 6 at south can never be clean and treated",
+    "period 7 at south can never be clean and treated",
+    "period 0 at west can never be clean",
+  ]
+}
+
+test "a period is excluded just if the model never makes it clean under both" (small: SmallPlan) {
+  plan = small.plan()
+  design = design_for(plan) else return
+  var expected = List<Exclusion>()
+  for site in plan.sites {
+    rows = allowed_rows(plan, site)
+    for period in 0..plan.periods {
+      control = can_be_clean(rows, period, plan.lookback, :control)
+      treated = can_be_clean(rows, period, plan.lookback, :treated)
+      if control and treated { continue }
+
+      reason: ExclusionReason = if control {
+        :never_clean_treated
+      } else if treated {
+        :never_clean_control
+      } else {
+        :never_clean
+      }
+
+      expected.push(Exclusion { site, period, reason })
+    }
+  }
+
+  expect design.excluded() == expected
+}
+
+test "a period isn't excluded for a chance that's merely tiny" {
+  plan = Plan { sites: ["north"], periods: 1200, pattern: :back_and_forth, lookback: 1199 }
+  expect Design.new(plan).excluded().map(exclusion => exclusion.period)
+    == List.filled_by(1199, at => at)
 }

@@ -81,3 +81,12 @@ fn is_allowed(plan: Plan, site: Str, row: [Treatment]) -> Bool {
 pub fn is_clean(row: [Treatment], period: Int, lookback: Int, treatment: Treatment) -> Bool {
   period >= lookback and row[period - lookback..period + 1].all(given => given == treatment)
 }
+
+pub fn can_be_clean(
+  rows: [List<Treatment>],
+  period: Int,
+  lookback: Int,
+  treatment: Treatment,
+) -> Bool {
+  rows.any(row => is_clean(row, period, lookback, treatment))
+}
