@@ -10,6 +10,7 @@ import ./src/plan as plans
 import ./src/rules
 import ./src/schedules { Schedules }
 import ./src/standing as standings { Standing }
+import ./src/weighting { Totals }
 
 pub type Plan = plans.Plan
 pub type Pattern = plans.Pattern
@@ -23,9 +24,14 @@ pub type Chance = exposure.Chance
 pub type Exposure = exposure.Exposure
 pub type Exclusion = standings.Exclusion
 pub type ExclusionReason = standings.ExclusionReason
+pub type Estimate = weighting.Estimate
+pub type EstimateProblem = weighting.EstimateProblem
 
 // Each site's treatment in each period.
 pub type Schedule = Map<Text, List<Treatment>>
+
+// What was measured at a site in one period.
+pub data Outcome { site: Text, period: Int, value: F64 }
 
 pub type ScheduleProblem = missing_site(Text) | unknown_site(Text) | breach(Text, Breach)
 
@@ -133,6 +139,46 @@ pub fn Design.excluded(self) -> List<Exclusion> {
   }
 
   excluded
+}
+
+// Estimates how much being treated changes the outcome, on average over the periods that aren't
+// excluded. The schedule has to be the one that was drawn and followed. Outcomes may come in any
+// order, and only those of clean, included periods are needed.
+pub fn Design.estimate(self, schedule: Schedule, outcomes: [Outcome]) -> Estimate
+    fails ScheduleProblem | EstimateProblem {
+  claim if succeeds { is_allowed(@plan, schedule) }
+
+  @check(schedule)
+  observed = by_site_and_period(@plan, outcomes)
+
+  var totals = Totals.new()
+  for at, site in @plan.sites {
+    treatments = schedule.get(site) else panic("a checked schedule has every site")
+    totals.add_site(
+      site,
+      @groups[@group_of[at]].standings,
+      @clean_periods(treatments),
+      observed[at],
+    )
+  }
+
+  totals.estimate(@excluded())
+}
+
+fn by_site_and_period(plan: Plan, outcomes: [Outcome]) -> List<List<F64?>> fails EstimateProblem {
+  var positions = Map<Text, Int>()
+  for at, site in plan.sites { positions[site] = at }
+
+  var observed = List.filled(plan.sites.size, List<F64?>.filled(plan.periods, none))
+  for outcome in outcomes {
+    at = positions.get(outcome.site) else fail :unknown_period(outcome.site, outcome.period)
+    edit slot =
+      observed[at].get(outcome.period) else fail :unknown_period(outcome.site, outcome.period)
+    if slot is not none { fail :repeated_outcome(outcome.site, outcome.period) }
+    slot = outcome.value
+  }
+
+  observed
 }
 
 // Whether the schedule has just the plan's sites, and each of them keeps the plan's rules.
