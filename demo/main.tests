@@ -1,0 +1,13 @@
+import system { FakeStdout }
+
+test "both patterns find the 20 seconds that the policy saves" {
+  design = Design.new(plan_for(each(Pattern.all)))
+  schedule = design.draw(7)
+  expect (design.estimate(schedule, simulate_waits(schedule)).effect + 20.0).abs() < 2.0
+}
+
+test "the demo lists the airport's blackout as excluded" {
+  var stdout = FakeStdout.new()
+  with Console = edit stdout { run_trial(:back_and_forth) }
+  expect stdout.out.contains("Excluded at airport: [0, 8, 9, 10, 11, 12]\n")
+}
