@@ -18,3 +18,11 @@ Each has an answer for now, which the owner may want to change.
 5. An exposure chance is exactly the share of draws in which that period is clean under that treatment.
 6. A period that could never be clean under both treatments is listed, and never affects my estimate.
 7. Each clean outcome is weighted by one over its chance, and a missing one is never guessed.
+
+## Other rules that a user would notice
+- A blackout that reaches outside the trial or names an unknown site is refused, and so is a site that's listed twice. Site names are compared exactly.
+- Sites are on control before the trial, as far as switching goes, so a `:no_switching` blackout that covers period 0 keeps them there.
+- A site's draw depends on its position in the plan, so reordering the sites changes what a seed gives.
+- An outcome for an unknown site or period, or a second one for the same period, is refused even if the estimate wouldn't use it. An unused outcome may be NaN.
+- Every included period of every site counts equally in the effect, whatever the site's size.
+- If no included period was clean under one of the treatments, `estimate` fails with `:one_sided`, which holds what `unbiased_effect` would have been.
