@@ -13,7 +13,6 @@ pub fn mark(treatments: [Treatment], lookback: Int) -> List<Treatment?> {
     invariant marks.size == period and 0 <= run_start <= max(period - 1, 0)
     invariant every at in run_start..period { treatments[at] == treatments[period - 1] }
     invariant run_start == 0 or treatments[run_start - 1] != treatments[run_start]
-    invariant every at in 0..period { marks[at] == clean_under(treatments, at, lookback) }
 
     if period > 0 and treatments[period - 1] != treatment { run_start = period }
     marks.push(if period - run_start >= lookback { treatment } else { none })

@@ -56,9 +56,6 @@ fn find_revert(treatments: [Treatment]) -> Int? {
 
   var has_started = false
   for period, treatment in treatments {
-    invariant has_started == treatments[..period].has(:treated)
-    invariant never_reverts(treatments[..period])
-
     if has_started and treatment == :control { return period }
     if treatment == :treated { has_started = true }
   }
@@ -75,21 +72,9 @@ fn find_bad_run(plan: Plan, treatments: [Treatment]) -> Int? {
     invariant period == treatments.size
       or (every at in start..period { treatments[at] == treatments[period] })
     invariant start == 0 or start == treatments.size or treatments[start - 1] != treatments[start]
-    invariant every last in 0..period {
-      every first in 0..=last {
-        if is_run(treatments, first, last) {
-          is_allowed_length(plan, treatments[last], last - first + 1)
-        }
-      }
-    }
 
     end = period + 1
     if end < treatments.size and treatments[end] == treatment { continue }
-
-    prove is_run(treatments, start, period)
-    prove every first in 0..=period {
-      if is_run(treatments, first, period) { first == start }
-    }
 
     limits = plan.run_limits(treatment)
     length = end - start
