@@ -1,5 +1,5 @@
 // Decides whether one site's treatments keep the plan's rules. It reads the plan as the user wrote
-// it, and shares nothing with the code that counts and draws schedules, so it can judge that code.
+// it, and not the calendar that schedules are counted and drawn from, so it can judge those draws.
 
 import ./plan { Blackout, Plan, Treatment }
 
