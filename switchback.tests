@@ -1,5 +1,6 @@
+import big { Nat }
 import ./src/helpers { row }
-import ./src/model { SmallPlan, allowed_rows, can_be_clean }
+import ./src/model { SmallPlan, allowed_rows, can_be_clean, five_sites, is_clean, roomy_plan }
 
 fn fortnight() -> Plan {
   Plan {
@@ -28,9 +29,9 @@ test "a plan is refused just if it's impossible, and its draws are the model's" 
   small: SmallPlan,
   seed: Int,
 ) {
-  design = design_for(small.plan()) else return
+  design = design_for(small.plan_at(five_sites)) else return
   schedule = design.draw(seed)
-  expect schedule.keys() == ["north", "south"]
+  expect schedule.keys() == five_sites
   for site, treatments in schedule { expect allowed_rows(design.plan, site).has(treatments) }
 }
 
@@ -81,6 +82,32 @@ test "each site has its own exposure chances" {
     and "{south[8].treated} {south[8].control}" == "1/8 3/4"
 }
 
+fn expect_model_exposures(plan: Plan) {
+  design = design_for(plan) else return
+  for site in plan.sites {
+    rows = allowed_rows(plan, site)
+    expect design.exposures(site) == List.filled_by(plan.periods, period => Exposure {
+      control: share(rows, row => is_clean(row, period, plan.lookback, :control)),
+      treated: share(rows, row => is_clean(row, period, plan.lookback, :treated)),
+    })
+  }
+}
+
+fn share(rows: [List<Treatment>], happens: fn([Treatment]) -> Bool) -> Chance {
+  Chance {
+    ways: Nat.from_u64(u64(rows.count(row => happens(row)))),
+    out_of: Nat.from_u64(u64(rows.size)),
+  }
+}
+
+test "every site's exposures are the model's" (small: SmallPlan) {
+  expect_model_exposures(small.plan_at(five_sites))
+}
+
+test "exposures are the model's for every lookback, from none to the whole trial" {
+  expect_model_exposures(roomy_plan(each(Pattern.all), each(0..=8)))
+}
+
 test "the first lookback, a blackout and the lookback after it are excluded" {
   expect Design.new(fortnight()).excluded().map(exclusion => "{exclusion}") == [
     "period 0 at north can never be clean",
@@ -93,7 +120,7 @@ test "the first lookback, a blackout and the lookback after it are excluded" {
 }
 
 test "a period is excluded just if the model never makes it clean under both" (small: SmallPlan) {
-  plan = small.plan()
+  plan = small.plan_at(five_sites)
   design = design_for(plan) else return
   var expected = List<Exclusion>()
   for site in plan.sites {

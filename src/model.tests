@@ -5,9 +5,10 @@ import ./plan { Blackout, BlackoutKind, Pattern, Plan, RunLimits, Treatment }
 
 type Few = Int where 0 <= it <= 3
 type Period = Int where 0 <= it <= 7
+type Site = Int where 0 <= it <= 4
 
 data SmallLimits { extra_shortest: Few, spread: Few? }
-data SmallBlackout { first: Period, extra: Few, kind: BlackoutKind, is_everywhere: Bool }
+data SmallBlackout { first: Period, extra: Few, kind: BlackoutKind, site: Site? }
 
 // The numbers from which a valid plan is generated.
 pub data SmallPlan {
@@ -19,24 +20,47 @@ pub data SmallPlan {
   control_runs: SmallLimits,
 }
 
-// Some of the blackouts cover both sites, and the others only north.
-pub fn SmallPlan.plan(self) -> Plan {
+// These aren't in alphabetical order, so that sorting them by mistake would show.
+pub const five_sites: List<Text> = ["north", "south", "west", "east", "center"]
+
+pub fn SmallPlan.plan(self) -> Plan { @plan_at(["north", "south"]) }
+
+// Some of the blackouts cover every site, and the others only one.
+pub fn SmallPlan.plan_at(self, sites: [Text]) -> Plan {
   periods = @last_period + 1
   blackouts = @blackouts.filter_map(slot => {
     small = try slot
     first = small.first % periods
-    site: Text? = if small.is_everywhere { none } else { "north" }
+    site = small.site.map(at => sites[at % sites.size])
     Blackout { first, last: min(first + small.extra, @last_period), site, kind: small.kind }
   })
 
   Plan {
-    sites: ["north", "south"],
+    sites,
     periods,
     pattern: @pattern,
     lookback: @lookback,
     blackouts,
     treated_runs: run_limits(@treated_runs),
     control_runs: run_limits(@control_runs),
+  }
+}
+
+// Generated plans are often too tight to allow many schedules, and this one isn't. Its five sites
+// have four calendars, since south and center share one.
+pub fn roomy_plan(pattern: Pattern, lookback: Int) -> Plan {
+  Plan {
+    sites: five_sites,
+    periods: 8,
+    pattern,
+    lookback,
+    blackouts: [
+      Blackout { first: 1, last: 1, site: "north" },
+      Blackout { first: 3, last: 4, site: "west", kind: :no_switching },
+      Blackout { first: 0, last: 2, site: "east" },
+      Blackout { first: 7, last: 7, kind: :no_switching },
+    ],
+    treated_runs: RunLimits { shortest: 2, longest: 6 },
   }
 }
 
