@@ -1,0 +1,122 @@
+// Compares every field of an estimate with a plain calculation from the model's schedules.
+
+import random
+import switchback { Design, Outcome, Pattern, Plan, Schedule, Treatment }
+import ../src/model { SmallPlan, allowed_rows, five_sites, is_clean, roomy_plan }
+
+// A clean, included period's outcome, and one over its chance.
+data Weighted { outcome: F64, weight: F64 }
+
+data Expected {
+  included_periods: Int = 0,
+  control: List<Weighted> = [],
+  treated: List<Weighted> = [],
+}
+
+fn expected_from(plan: Plan, schedule: Schedule, outcomes: [Outcome]) -> Expected {
+  var expected = Expected {}
+  for site, drawn in schedule {
+    rows = allowed_rows(plan, site)
+    for outcome in outcomes.filter(each => each.site == site) {
+      control = rows.count(row => is_clean(row, outcome.period, plan.lookback, :control))
+      treated = rows.count(row => is_clean(row, outcome.period, plan.lookback, :treated))
+      if control == 0 or treated == 0 { continue }
+
+      expected.included_periods += 1
+      if is_clean(drawn, outcome.period, plan.lookback, :control) {
+        expected.control.push(weighted(outcome, control, rows.size))
+      }
+
+      if is_clean(drawn, outcome.period, plan.lookback, :treated) {
+        expected.treated.push(weighted(outcome, treated, rows.size))
+      }
+    }
+  }
+
+  expected
+}
+
+fn weighted(outcome: Outcome, ways: Int, out_of: Int) -> Weighted {
+  Weighted { outcome: outcome.value, weight: F64(out_of) / F64(ways) }
+}
+
+fn total(samples: [Weighted], term: fn(Weighted) -> F64) -> F64 {
+  var sum = 0.0
+  for sample in samples { sum += term(sample) }
+  sum
+}
+
+fn weighted_sum(samples: [Weighted]) -> F64 { total(samples, each => each.outcome * each.weight) }
+
+fn weighted_mean(samples: [Weighted]) -> F64 {
+  weighted_sum(samples) / total(samples, each => each.weight)
+}
+
+// Every period gets a different outcome, and they're in no order.
+fn shuffled_outcomes(plan: Plan, seed: Int) -> List<Outcome> {
+  var rng = random.new(seed), outcomes = List<Outcome>()
+  for site in plan.sites {
+    for period in 0..plan.periods {
+      outcomes.push(Outcome { site, period, value: 100.0 * rng.float() - 20.0 })
+    }
+  }
+
+  rng.shuffle(edit outcomes)
+  outcomes
+}
+
+fn is_near(a: F64, b: F64) -> Bool { (a - b).abs() < 1e-9 }
+
+fn expect_model_estimate(plan: Plan, seed: Int) {
+  if plan.sites.any(site => allowed_rows(plan, site).is_empty()) { return }
+
+  design = Design.new(plan)
+  drawn = design.draw(seed)
+  outcomes = shuffled_outcomes(plan, seed)
+
+  // A schedule that was saved may come back with its sites in another order.
+  schedule: Schedule = Map.of(plan.sites.sorted(), site => (site, drawn[site]))
+
+  Expected { included_periods, control, treated } = expected_from(plan, schedule, outcomes)
+  if included_periods == 0 {
+    expect design.estimate(schedule, outcomes) fails :all_excluded
+    return
+  }
+
+  unbiased_effect = (weighted_sum(treated) - weighted_sum(control)) / F64(included_periods)
+  if control.is_empty() or treated.is_empty() {
+    expect design.estimate(schedule, outcomes) fails :one_sided(held)
+      and is_near(held, unbiased_effect)
+    return
+  }
+
+  estimate = design.estimate(schedule, outcomes)
+  expect is_near(estimate.effect, weighted_mean(treated) - weighted_mean(control))
+  expect is_near(estimate.unbiased_effect, unbiased_effect)
+  expect (estimate.included_periods, estimate.treated_periods, estimate.control_periods)
+    == (included_periods, treated.size, control.size)
+  expect estimate.excluded == design.excluded()
+  expect estimate.excluded.size == plan.sites.size * plan.periods - included_periods
+}
+
+test "an estimate is the model's" (small: SmallPlan, seed: Int) {
+  expect_model_estimate(small.plan_at(five_sites[..each(1, 5)]), seed)
+}
+
+test "an estimate is the model's when the sites have different chances" {
+  expect_model_estimate(roomy_plan(each(Pattern.all), each(0..4)), each(0..5))
+}
+
+test "no excluded period's outcome reaches the estimate, at any site" {
+  plan = roomy_plan(each(Pattern.all), each(0..3))
+  design = Design.new(plan)
+  schedule = design.draw(3)
+  outcomes = shuffled_outcomes(plan, 3)
+  excluded = Set.of(design.excluded().map(each => (each.site, each.period)))
+  included = outcomes.filter(each => not excluded.has((each.site, each.period)))
+  spoiled = excluded.map(((site, period)) => Outcome { site, period, value: 0.0 / 0.0 })
+
+  expect not spoiled.is_empty()
+  expect design.estimate(schedule, included) == design.estimate(schedule, outcomes)
+  expect design.estimate(schedule, included + spoiled) == design.estimate(schedule, outcomes)
+}
