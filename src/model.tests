@@ -84,22 +84,39 @@ pub fn allowed_rows(plan: Plan, site: Str) -> List<List<Treatment>> {
 fn is_allowed(plan: Plan, site: Str, row: [Treatment]) -> Bool {
   for period, now in row {
     before: Treatment = if period == 0 { :control } else { row[period - 1] }
-    if plan.pattern == :staggered and before == :treated and now == :control { return false }
-
-    for blackout in plan.blackouts {
-      if (blackout.site else site) != site or not (blackout.first <= period <= blackout.last) {
-        continue
-      }
-
-      if blackout.kind == :no_treatment and now == :treated { return false }
-      if blackout.kind == :no_switching and now != before { return false }
-    }
+    if not is_allowed_step(plan, site, period, before, now) { return false }
   }
 
   row.chunks_by(treatment => treatment).all(run => {
-    limits = if run[0] == :treated { plan.treated_runs } else { plan.control_runs }
+    limits = limits_of(plan, run[0])
     limits.shortest <= run.size <= (limits.longest else run.size)
   })
+}
+
+// Whether the pattern and the blackouts let a period have one treatment after another.
+pub fn is_allowed_step(
+  plan: Plan,
+  site: Str,
+  period: Int,
+  before: Treatment,
+  now: Treatment,
+) -> Bool {
+  if plan.pattern == :staggered and before == :treated and now == :control { return false }
+
+  for blackout in plan.blackouts {
+    if (blackout.site else site) != site or not (blackout.first <= period <= blackout.last) {
+      continue
+    }
+
+    if blackout.kind == :no_treatment and now == :treated { return false }
+    if blackout.kind == :no_switching and now != before { return false }
+  }
+
+  true
+}
+
+pub fn limits_of(plan: Plan, treatment: Treatment) -> RunLimits {
+  if treatment == :treated { plan.treated_runs } else { plan.control_runs }
 }
 
 pub fn is_clean(row: [Treatment], period: Int, lookback: Int, treatment: Treatment) -> Bool {
