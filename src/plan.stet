@@ -74,12 +74,17 @@ PlanProblem is Shown {
 }
 
 pub fn validate(plan: Plan) fails PlanProblem {
+  claim succeeds == is_valid(plan)
+
   if plan.sites.is_empty() { fail :no_sites }
   if plan.periods < 1 { fail :no_periods }
   if plan.lookback < 0 { fail :negative_lookback }
 
   var sites = Set<Text>()
-  for site in plan.sites {
+  for at, site in plan.sites {
+    invariant are_distinct(plan.sites[..at])
+    invariant every name: Text { sites.has(name) == plan.sites[..at].has(name) }
+
     if sites.has(site) { fail :repeated_site(site) }
     sites.add(site)
   }
@@ -95,4 +100,28 @@ pub fn validate(plan: Plan) fails PlanProblem {
     if not (0 <= blackout.first <= blackout.last < plan.periods) { fail :bad_blackout_periods(at) }
     if blackout.site is some(site) and not sites.has(site) { fail :unknown_blackout_site(at) }
   }
+}
+
+// Whether the plan makes sense. It may still leave a site with no schedule.
+pub spec fn is_valid(plan: Plan) -> Bool {
+  plan.sites.size >= 1
+    and plan.periods >= 1
+    and plan.lookback >= 0
+    and are_distinct(plan.sites)
+    and allows_some_run(plan.control_runs)
+    and allows_some_run(plan.treated_runs)
+    and every blackout in plan.blackouts {
+      0 <= blackout.first <= blackout.last < plan.periods
+        and if blackout.site is some(site) { plan.sites.has(site) }
+    }
+}
+
+spec fn are_distinct(sites: [Text]) -> Bool {
+  every later in 0..sites.size {
+    every earlier in 0..later { sites[earlier] != sites[later] }
+  }
+}
+
+spec fn allows_some_run(limits: RunLimits) -> Bool {
+  1 <= limits.shortest <= (limits.longest else limits.shortest)
 }
