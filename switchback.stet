@@ -52,6 +52,7 @@ pub type Design {
   // For each of the plan's sites, the position of its group.
   group_of: List<Int>,
 }
+  claim plans.is_valid(@plan)
 
 // The sites that have one calendar, by their positions in the plan. Exact counts take memory in
 // proportion to the square of the periods, so they aren't kept. A call that needs them works them

@@ -1,7 +1,12 @@
 // Turns the plan's rules for one site into answers about where a run may begin and how long it may
 // last. Sites with equal calendars have the same schedules, so they can share the counting.
 
-import ./plan { Pattern, Plan, RunLimits, Treatment }
+part proofs/calendar
+
+import ./plan { Blackout, BlackoutKind, Pattern, Plan, RunLimits, Treatment, is_valid }
+import ./rules {
+  is_run, keeps_blackout, keeps_blackouts, keeps_rules, keeps_run_limits, never_reverts,
+}
 
 pub type Calendar {
   pub readonly periods: Int,
@@ -13,6 +18,10 @@ pub type Calendar {
   treatable_from: List<Int>,
   treatable_through: List<Int>,
 }
+  claim @periods >= 1 and @treated_runs.shortest >= 1 and @control_runs.shortest >= 1
+  claim @is_frozen.size == @periods
+  claim @treatable_from.size == @periods and @treatable_through.size == @periods
+  claim streaks_agree(@treatable_from, @treatable_through)
 
 // The lengths that a run may have, including both ends. There are none if longest < shortest.
 pub data Lengths { shortest: Int, longest: Int }
@@ -21,10 +30,21 @@ pub fn Lengths.longer_than(self, periods: Int) -> Lengths {
   Lengths { ..self, shortest: max(@shortest, periods + 1) }
 }
 
-// The plan has to be a valid one.
 pub fn Calendar.new(plan: Plan, site: Str) -> Calendar {
+  proved require is_valid(plan)
+  claim result.is_for(plan, site)
+
   var is_treatable = List.filled(plan.periods, true), is_frozen = List.filled(plan.periods, false)
-  for blackout in plan.blackouts {
+  for at, blackout in plan.blackouts {
+    invariant is_treatable.size == plan.periods and is_frozen.size == plan.periods
+    invariant every period, flag in is_treatable {
+      flag != is_covered(plan.blackouts[..at], site, :no_treatment, period)
+    }
+
+    invariant every period, flag in is_frozen {
+      flag == is_covered(plan.blackouts[..at], site, :no_switching, period)
+    }
+
     if not blackout.applies_to(site) { continue }
     match blackout.kind {
       :no_treatment => is_treatable[blackout.first..blackout.last + 1].fill(false)
@@ -32,6 +52,7 @@ pub fn Calendar.new(plan: Plan, site: Str) -> Calendar {
     }
   }
 
+  proof streaks_meet(is_treatable, streaks(is_treatable.reversed()), streaks(is_treatable))
   Calendar {
     periods: plan.periods,
     pattern: plan.pattern,
@@ -45,8 +66,13 @@ pub fn Calendar.new(plan: Plan, site: Str) -> Calendar {
 
 // Returns how many flags in a row are true, up to and including each one.
 fn streaks(flags: [Bool]) -> List<Int> {
+  claim are_streaks(flags, result)
+
   var lengths = List<Int>(), length = 0
-  for flag in flags {
+  for at, flag in flags {
+    invariant lengths.size == at and is_streak(flags, at - 1, length)
+    invariant every last, streak in lengths { is_streak(flags, last, streak) }
+
     length = if flag { length + 1 } else { 0 }
     lengths.push(length)
   }
@@ -80,4 +106,45 @@ pub fn Calendar.lengths_through(self, treatment: Treatment, last: Int) -> Length
 
 fn fit(limits: RunLimits, room: Int) -> Lengths {
   Lengths { shortest: limits.shortest, longest: min(limits.longest else room, room) }
+}
+
+// Whether a whole run of the treatment may begin in period `first`, and have this length.
+pub spec fn Calendar.allows_run(self, treatment: Treatment, first: Int, length: Int) -> Bool {
+  0 <= first < @periods
+    and @may_begin(treatment, first)
+    and @lengths_from(treatment, first).has(length)
+}
+
+pub spec fn Lengths.has(self, length: Int) -> Bool { @shortest <= length <= @longest }
+
+// Whether a stretch of treatments that begins in period `start` is made of allowed runs.
+pub spec fn Calendar.allows(self, start: Int, stretch: [Treatment]) -> Bool {
+  every last in 0..stretch.size {
+    every first in 0..=last {
+      if is_run(stretch, first, last) {
+        @allows_run(stretch[last], start + first, last - first + 1)
+      }
+    }
+  }
+}
+
+// Whether the calendar holds what the plan says of this site.
+pub spec fn Calendar.is_for(self, plan: Plan, site: Str) -> Bool {
+  @periods == plan.periods
+    and @pattern == plan.pattern
+    and @treated_runs == plan.treated_runs
+    and @control_runs == plan.control_runs
+    and every period in 0..@periods {
+      @is_frozen[period] == is_covered(plan.blackouts, site, :no_switching, period)
+        and (@treatable_through[period] == 0)
+          == is_covered(plan.blackouts, site, :no_treatment, period)
+    }
+}
+
+spec fn is_covered(blackouts: [Blackout], site: Str, kind: BlackoutKind, period: Int) -> Bool {
+  any blackout in blackouts {
+    blackout.applies_to(site)
+      and blackout.kind == kind
+      and blackout.first <= period <= blackout.last
+  }
 }
