@@ -4,6 +4,7 @@
 part proofs/calendar
 
 import ./plan { Blackout, BlackoutKind, Pattern, Plan, RunLimits, Treatment, is_valid }
+import ./rows { all_rows }
 import ./rules {
   is_run, keeps_blackout, keeps_blackouts, keeps_rules, keeps_run_limits, never_reverts,
 }
@@ -126,6 +127,11 @@ pub spec fn Calendar.allows(self, start: Int, stretch: [Treatment]) -> Bool {
       }
     }
   }
+}
+
+// Lists the schedules that the calendar allows.
+pub spec fn Calendar.rows(self) -> [[Treatment]] {
+  all_rows(@periods).filter(row => @allows(0, row))
 }
 
 // Whether the calendar holds what the plan says of this site.

@@ -1,33 +1,48 @@
 // All of the schedules that one site's calendar allows. There can be 2^periods of them, so they're
 // counted run by run, and never listed.
 
+part proofs/schedules
+
 import big { Nat }
 import random { Rng }
 import ./calendar { Calendar }
-import ./counts { ByTreatment }
+import ./counts { ByTreatment, Counts }
 import ./plan { Treatment }
+import ./rows { all_rows, count_by_cases, count_by_parts, is_steady, one_row_is_steady }
 
 pub type Schedules {
   pub readonly calendar: Calendar,
   // The ways to fill the trial's last n periods, beginning with a new run of each treatment.
   pub readonly endings: ByTreatment,
 }
+  claim holds_endings(@calendar, @endings.control, :control, @calendar.periods + 1)
+  claim holds_endings(@calendar, @endings.treated, :treated, @calendar.periods + 1)
 
 pub fn Schedules.new(calendar: Calendar) -> Schedules {
+  claim result.calendar == calendar
+
   var endings = ByTreatment {}
 
   // A run of either treatment may end the trial.
   for treatment in Treatment.all { endings.of(treatment).push(Nat.from_u64(1)) }
 
-  for left in 1..=calendar.periods {
+  for left in 1..calendar.periods + 1 {
+    invariant holds_endings(calendar, endings.control, :control, left)
+    invariant holds_endings(calendar, endings.treated, :treated, left)
+
     first = calendar.periods - left
-    for treatment in Treatment.all {
+    for at, treatment in Treatment.all {
+      invariant holds_endings(calendar, endings.control, :control, left + Int(at > 0))
+      invariant holds_endings(calendar, endings.treated, :treated, left + Int(at > 1))
+
+      proof count_by_first_run(calendar, endings.of(treatment.other()), treatment, left, 1)
       count = if calendar.may_begin(treatment, first) {
         endings.of(treatment.other()).beside_run(left, calendar.lengths_from(treatment, first))
       } else {
         Nat.zero()
       }
 
+      prove count.value() == count_endings(calendar, treatment, left)
       endings.of(treatment).push(count)
     }
   }
@@ -36,6 +51,8 @@ pub fn Schedules.new(calendar: Calendar) -> Schedules {
 }
 
 pub fn Schedules.count(self) -> Nat {
+  claim result.value() == @calendar.rows().size by { count_by_first_treatment(@calendar) }
+
   @endings.control.at(@calendar.periods).add(@endings.treated.at(@calendar.periods))
 }
 

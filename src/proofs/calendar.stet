@@ -128,3 +128,58 @@ proof fn streaks_meet(flags: [Bool], backward: [Int], through: [Int]) {
     prove is_streak(flags.reversed(), flags.size - 1 - first, length)
   }
 }
+
+// Where the treatment switches, what comes before and what comes after don't limit each other.
+pub proof fn Calendar.allows_by_parts(self, start: Int, stretch: [Treatment], cut: Int) {
+  require 0 <= cut <= stretch.size
+  require cut == 0 or cut == stretch.size or stretch[cut - 1] != stretch[cut]
+  claim @allows(start, stretch)
+    == (@allows(start, stretch[..cut]) and @allows(start + cut, stretch[cut..]))
+
+  before = stretch[..cut]
+  after = stretch[cut..]
+  if @allows(start, stretch) {
+    prove every last in 0..before.size {
+      every first in 0..=last {
+        if is_run(before, first, last) {
+          @allows_run(before[last], start + first, last - first + 1)
+        }
+      }
+    } by {
+      prove is_run(stretch, first, last)
+    }
+
+    prove every last in 0..after.size {
+      every first in 0..=last {
+        if is_run(after, first, last) {
+          @allows_run(after[last], start + cut + first, last - first + 1)
+        }
+      }
+    } by {
+      prove is_run(stretch, cut + first, cut + last)
+    }
+  }
+
+  if @allows(start, before) and @allows(start + cut, after) {
+    prove every last in 0..stretch.size {
+      every first in 0..=last {
+        if is_run(stretch, first, last) {
+          @allows_run(stretch[last], start + first, last - first + 1)
+        }
+      }
+    } by {
+      prove if last < cut {
+        is_run(before, first, last)
+      } else {
+        is_run(after, first - cut, last - cut)
+      }
+    }
+  }
+}
+
+pub proof fn Calendar.allows_one_run(self, start: Int, run: [Treatment], treatment: Treatment) {
+  require run.size >= 1, every given in run { given == treatment }
+  claim @allows(start, run) == @allows_run(treatment, start, run.size)
+
+  prove is_run(run, 0, run.size - 1)
+}
