@@ -127,6 +127,13 @@ pub fn Design.clean_periods(self, treatments: [Treatment]) -> List<Treatment?> {
 // Returns each period's exact chances of being clean, or none if the site isn't in the plan. Every
 // call counts the site's schedules afresh, so keep the list.
 pub fn Design.exposures(self, site: Str) -> List<Exposure>? {
+  claim (result is not none) == @plan.sites.has(site)
+  claim if result is some(found) {
+    found.size == @plan.periods and every period, chances in found {
+      exposure.is_exact(chances, rules.allowed_rows(@plan, site), period, @plan.lookback)
+    }
+  }
+
   if not @plan.sites.has(site) { return none }
   exposure.by_period(Schedules.new(Calendar.new(@plan, site)), @plan.lookback)
 }

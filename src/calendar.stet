@@ -6,7 +6,8 @@ part proofs/calendar
 import ./plan { Blackout, BlackoutKind, Pattern, Plan, RunLimits, Treatment, is_valid }
 import ./rows { all_rows }
 import ./rules {
-  is_run, keeps_blackout, keeps_blackouts, keeps_rules, keeps_run_limits, never_reverts,
+  allowed_rows, is_run, keeps_blackout, keeps_blackouts, keeps_rules, keeps_run_limits,
+  never_reverts,
 }
 
 pub type Calendar {
@@ -34,6 +35,7 @@ pub fn Lengths.longer_than(self, periods: Int) -> Lengths {
 pub fn Calendar.new(plan: Plan, site: Str) -> Calendar {
   proved require is_valid(plan)
   claim result.is_for(plan, site)
+  claim result.rows() == allowed_rows(plan, site) by { has_the_allowed_rows(result, plan, site) }
 
   var is_treatable = List.filled(plan.periods, true), is_frozen = List.filled(plan.periods, false)
   for at, blackout in plan.blackouts {

@@ -1,10 +1,16 @@
 // The exact chance that a period is clean under each treatment.
 
+part proofs/exposure
+
 import big { Nat }
-import ./counts { ByTreatment, minus }
+import ./clean { clean_under }
+import ./counts { ByTreatment, Counts, minus }
 import ./calendar { Calendar }
 import ./plan { Treatment }
-import ./schedules { Schedules }
+import ./rows { all_rows, count_by_cases, count_by_parts, is_steady, one_row_is_steady }
+import ./schedules {
+  Schedules, count_by_first_run, count_endings, count_long_endings, is_ending, is_long_ending,
+}
 
 // Something happens in `ways` of a site's `out_of` schedules. The fraction isn't reduced, since
 // that costs far more than the counting does, so `==` compares the counts.
@@ -38,6 +44,12 @@ pub data Exposure { control: Chance, treated: Chance }
 
 // There has to be at least one schedule.
 pub fn by_period(schedules: Schedules, lookback: Int) -> List<Exposure> {
+  proved require lookback >= 0
+  claim result.size == schedules.calendar.periods
+  claim every period, exposure in result {
+    is_exact(exposure, schedules.calendar.rows(), period, lookback)
+  }
+
   out_of = schedules.count()
   openings = count_openings(schedules.calendar)
   control = count_clean(schedules, openings, :control, lookback)
@@ -51,18 +63,29 @@ pub fn by_period(schedules: Schedules, lookback: Int) -> List<Exposure> {
 // Counts the ways to fill the trial's first n periods so that a run of each treatment may begin
 // next.
 fn count_openings(calendar: Calendar) -> ByTreatment {
+  claim holds_openings(calendar, result.control, :control, calendar.periods)
+  claim holds_openings(calendar, result.treated, :treated, calendar.periods)
+
   var openings = ByTreatment {}
   for filled in 0..calendar.periods {
-    for next in Treatment.all {
+    invariant holds_openings(calendar, openings.control, :control, filled)
+    invariant holds_openings(calendar, openings.treated, :treated, filled)
+
+    for at, next in Treatment.all {
+      invariant holds_openings(calendar, openings.control, :control, filled + Int(at > 0))
+      invariant holds_openings(calendar, openings.treated, :treated, filled + Int(at > 1))
+
       count = if not calendar.may_begin(next, filled) {
         Nat.zero()
       } else if filled == 0 {
         Nat.from_u64(1)
       } else {
         previous = next.other()
+        proof count_by_last_run(calendar, openings.of(previous), previous, filled, 1)
         openings.of(previous).beside_run(filled, calendar.lengths_through(previous, filled - 1))
       }
 
+      prove count.value() == count_openings_for(calendar, next, filled)
       openings.of(next).push(count)
     }
   }
@@ -82,21 +105,69 @@ fn count_clean(
   treatment: Treatment,
   lookback: Int,
 ) -> List<Nat> {
+  proved require lookback >= 0
+  proved require holds_openings(
+    schedules.calendar,
+    openings.of(treatment),
+    treatment,
+    schedules.calendar.periods,
+  )
+  claim result.size == schedules.calendar.periods
+  claim every period, count in result {
+    count.value() == clean_ways(schedules.calendar.rows(), treatment, period, lookback)
+  }
+
   calendar = schedules.calendar
   before = openings.of(treatment)
   after = schedules.endings.of(treatment.other())
 
   var counts = List.filled(calendar.periods, Nat.zero()), count = Nat.zero()
+  prove every period in 0..lookback {
+    clean_ways(calendar.rows(), treatment, period, lookback) == 0
+  }
+
+  prove clean_ways(calendar.rows(), treatment, lookback, lookback + 1) == 0
   for period in lookback..calendar.periods {
+    invariant counts.size == calendar.periods
+    invariant every at, done in counts {
+      done.value()
+        == if at < period { clean_ways(calendar.rows(), treatment, at, lookback) } else { 0 }
+    }
+
+    // What's carried over are the schedules whose run was already clean in the period before.
+    invariant count.value() == clean_ways(calendar.rows(), treatment, period, lookback + 1)
+
     first = period - lookback
     arriving = calendar.lengths_from(treatment, first).longer_than(lookback)
+    proof count_by_first_run(calendar, after, treatment, calendar.periods - first, lookback + 1)
+    proof add_arrivals(calendar, treatment, period, lookback)
     count = count.add(before.at(first).mul(after.beside_run(calendar.periods - first, arriving)))
+    prove count.value() == clean_ways(calendar.rows(), treatment, period, lookback)
     counts[period] = count
 
     end = period + 1
     leaving = calendar.lengths_through(treatment, period).longer_than(lookback)
+    proof count_by_last_run(calendar, before, treatment, end, lookback + 1)
+    proof remove_departures(calendar, treatment, period, lookback)
     count = minus(count, before.beside_run(end, leaving).mul(after.at(calendar.periods - end)))
   }
 
   counts
+}
+
+// Whether each chance is the share of these rows in which the period is clean under that treatment.
+pub spec fn is_exact(exposure: Exposure, rows: [[Treatment]], period: Int, lookback: Int) -> Bool {
+  exposure.control.ways.value() == clean_ways(rows, :control, period, lookback)
+    and exposure.treated.ways.value() == clean_ways(rows, :treated, period, lookback)
+    and exposure.control.out_of.value() == rows.size
+    and exposure.treated.out_of.value() == rows.size
+}
+
+pub spec fn clean_ways(
+  rows: [[Treatment]],
+  treatment: Treatment,
+  period: Int,
+  lookback: Int,
+) -> Int {
+  rows.count(row => clean_under(row, period, lookback) == treatment)
 }

@@ -2,6 +2,7 @@
 // it, and not the calendar that schedules are counted and drawn from, so it can judge those draws.
 
 import ./plan { Blackout, Plan, Treatment }
+import ./rows { all_rows }
 
 // The rule that was broken. The number is the period where it happened, or where the run began.
 pub type Breach = wrong_length | blackout(Int) | run_limit(Int) | reverted(Int)
@@ -93,6 +94,11 @@ pub spec fn keeps_rules(plan: Plan, site: Str, treatments: [Treatment]) -> Bool 
     and keeps_blackouts(plan.blackouts, site, treatments)
     and keeps_run_limits(plan, treatments)
     and (plan.pattern != :staggered or never_reverts(treatments))
+}
+
+// Lists every schedule that the plan allows a site, once each.
+pub spec fn allowed_rows(plan: Plan, site: Str) -> [[Treatment]] {
+  all_rows(plan.periods).filter(row => keeps_rules(plan, site, row))
 }
 
 pub spec fn keeps_blackouts(blackouts: [Blackout], site: Str, treatments: [Treatment]) -> Bool {

@@ -2,6 +2,23 @@
 
 part of calendar
 
+proof fn has_the_allowed_rows(calendar: Calendar, plan: Plan, site: Str) {
+  require calendar.is_for(plan, site)
+  claim calendar.rows() == allowed_rows(plan, site)
+
+  prove every row in all_rows(plan.periods) {
+    calendar.allows(0, row) == keeps_rules(plan, site, row)
+  } by {
+    calendar.allows_just_the_rules(plan, site, row)
+  }
+
+  filter_same(
+    all_rows(plan.periods),
+    row => calendar.allows(0, row),
+    row => keeps_rules(plan, site, row),
+  )
+}
+
 pub proof fn Calendar.allows_just_the_rules(self, plan: Plan, site: Str, row: [Treatment]) {
   require @is_for(plan, site), row.size == @periods
   claim @allows(0, row) == keeps_rules(plan, site, row)
