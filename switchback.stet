@@ -52,7 +52,10 @@ pub type Design {
   // For each of the plan's sites, the position of its group.
   group_of: List<Int>,
 }
-  claim plans.is_valid(@plan)
+  claim plans.is_valid(@plan) and @group_of.size == @plan.sites.size
+  claim every at, site in @plan.sites {
+    0 <= @group_of[at] < @groups.size and @groups[@group_of[at]].is_for(@plan, site)
+  }
 
 // The sites that have one calendar, by their positions in the plan. Exact counts take memory in
 // proportion to the square of the periods, so they aren't kept. A call that needs them works them
@@ -62,22 +65,72 @@ type Group { calendar: Calendar, members: List<Int>, standings: List<Standing> }
 pub fn Design.new(plan: Plan) -> Design fails PlanProblem {
   claim if succeeds { identical(result.plan, plan) }
 
+  // A plan is refused just if it's malformed, or leaves some site with no schedule.
+  claim succeeds
+    == (plans.is_valid(plan)
+      and every site in plan.sites { rules.allowed_rows(plan, site).size > 0 })
+
   plans.validate(plan)
 
-  var sharing = Map<Calendar, List<Int>>()
-  for at, site in plan.sites { sharing.get_or_insert(Calendar.new(plan, site), []).push(at) }
-
+  sharing = sites_by_calendar(plan)
   var groups = List<Group>(), group_of = List.filled(plan.sites.size, 0)
   for calendar, members in sharing {
+    invariant group_of.size == plan.sites.size
+    invariant every done, sites in sharing {
+      if not _rest.has(done) {
+        every at in sites {
+          0 <= group_of[at] < groups.size and groups[group_of[at]].is_for(plan, plan.sites[at])
+        }
+      }
+    }
+
     schedules = Schedules.new(calendar)
     if schedules.count().is_zero() { fail :impossible(plan.sites[members[0]]) }
 
-    for member in members { group_of[member] = groups.size }
-    exposures = exposure.by_period(schedules, plan.lookback)
-    groups.push(Group { calendar, members, standings: exposures.map(standings.standing_of) })
+    group = Group { calendar, members, standings: standings.by_period(schedules, plan.lookback) }
+    prove every at in members { group.is_for(plan, plan.sites[at]) }
+
+    spec before = group_of
+    for at, member in members {
+      invariant group_of.size == before.size
+      invariant every site, position in group_of {
+        position == if members[..at].has(site) { groups.size } else { before[site] }
+      }
+
+      group_of[member] = groups.size
+    }
+
+    groups.push(group)
   }
 
   Design { plan, groups, group_of }
+}
+
+// Sites are given by their positions in the plan.
+fn sites_by_calendar(plan: Plan) -> Map<Calendar, List<Int>> {
+  proved require plans.is_valid(plan)
+  claim every at in 0..plan.sites.size {
+    any _, members in result { members.has(at) }
+  }
+
+  claim every calendar, members in result {
+    members.size > 0 and is_shared(calendar, plan, members)
+  }
+
+  var sharing = Map<Calendar, List<Int>>()
+  for at, site in plan.sites {
+    invariant every done in 0..at {
+      any _, members in sharing { members.has(done) }
+    }
+
+    invariant every calendar, members in sharing {
+      members.size > 0 and is_shared(calendar, plan, members)
+    }
+
+    sharing.get_or_insert(Calendar.new(plan, site), []).push(at)
+  }
+
+  sharing
 }
 
 // Draws each site's schedule independently, from all that the plan allows it, each equally likely.
@@ -141,8 +194,12 @@ pub fn Design.exposures(self, site: Str) -> List<Exposure>? {
 // Lists the periods that no estimate covers, since they could never be clean under both treatments.
 // They're in the order of the plan's sites, and then of time.
 pub fn Design.excluded(self) -> List<Exclusion> {
+  claim lists_exclusions(result, @plan, @plan.sites)
+
   var excluded = List<Exclusion>()
   for at, site in @plan.sites {
+    invariant lists_exclusions(excluded, @plan, @plan.sites[..at])
+
     excluded.append(standings.exclusions(site, @groups[@group_of[at]].standings))
   }
 
@@ -194,4 +251,49 @@ pub spec fn is_allowed(plan: Plan, schedule: Schedule) -> Bool {
   (every site in plan.sites {
     schedule.get(site) is some(treatments) and rules.keeps_rules(plan, site, treatments)
   }) and every site, _ in schedule { plan.sites.has(site) }
+}
+
+// Why the plan excludes a site's period, or none if it could be clean under both treatments.
+pub spec fn reason_to_exclude(plan: Plan, site: Str, period: Int) -> ExclusionReason? {
+  standings.reason_to_exclude(rules.allowed_rows(plan, site), period, plan.lookback)
+}
+
+// Whether the list has each period that's excluded at these sites, once and with its reason, and
+// has nothing else.
+pub spec fn lists_exclusions(list: [Exclusion], plan: Plan, sites: [Text]) -> Bool {
+  (every listed in list {
+    sites.has(listed.site)
+      and 0 <= listed.period < plan.periods
+      and reason_to_exclude(plan, listed.site, listed.period) == listed.reason
+  })
+    and (every site in sites {
+      every period in 0..plan.periods {
+        if reason_to_exclude(plan, site, period) is not none {
+          list.any(listed => listed.site == site and listed.period == period)
+        }
+      }
+    })
+    and every later in 0..list.size {
+      every earlier in 0..later {
+        if list[earlier].site == list[later].site { list[earlier].period < list[later].period }
+      }
+    }
+}
+
+// Whether the group has this site's schedules, of which there are some, and its standings.
+spec fn Group.is_for(self, plan: Plan, site: Str) -> Bool {
+  rows = rules.allowed_rows(plan, site)
+  rows.size > 0
+    and @calendar.rows() == rows
+    and @standings.size == plan.periods
+    and standings.are_right(@standings, rows, plan.lookback)
+}
+
+// Whether the calendar is that of the sites at these positions.
+spec fn is_shared(calendar: Calendar, plan: Plan, members: [Int]) -> Bool {
+  every at in members {
+    0 <= at < plan.sites.size
+      and calendar.periods == plan.periods
+      and calendar.rows() == rules.allowed_rows(plan, plan.sites[at])
+  }
 }
