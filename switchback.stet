@@ -6,6 +6,7 @@ import random
 import ./src/calendar { Calendar }
 import ./src/clean
 import ./src/exposure
+import ./src/outcomes as observations
 import ./src/plan as plans
 import ./src/rules
 import ./src/schedules { Schedules }
@@ -24,14 +25,12 @@ pub type Chance = exposure.Chance
 pub type Exposure = exposure.Exposure
 pub type Exclusion = standings.Exclusion
 pub type ExclusionReason = standings.ExclusionReason
+pub type Outcome = observations.Outcome
 pub type Estimate = weighting.Estimate
 pub type EstimateProblem = weighting.EstimateProblem
 
 // Each site's treatment in each period.
 pub type Schedule = Map<Text, List<Treatment>>
-
-// What was measured at a site in one period.
-pub data Outcome { site: Text, period: Int, value: F64 }
 
 pub type ScheduleProblem = missing_site(Text) | unknown_site(Text) | breach(Text, Breach)
 
@@ -214,7 +213,7 @@ pub fn Design.estimate(self, schedule: Schedule, outcomes: [Outcome]) -> Estimat
   claim if succeeds { is_allowed(@plan, schedule) }
 
   @check(schedule)
-  observed = by_site_and_period(@plan, outcomes)
+  observed = observations.by_site_and_period(@plan, outcomes)
 
   var totals = Totals.new()
   for at, site in @plan.sites {
@@ -228,22 +227,6 @@ pub fn Design.estimate(self, schedule: Schedule, outcomes: [Outcome]) -> Estimat
   }
 
   totals.estimate(@excluded())
-}
-
-fn by_site_and_period(plan: Plan, outcomes: [Outcome]) -> List<List<F64?>> fails EstimateProblem {
-  var positions = Map<Text, Int>()
-  for at, site in plan.sites { positions[site] = at }
-
-  var observed = List.filled(plan.sites.size, List<F64?>.filled(plan.periods, none))
-  for outcome in outcomes {
-    at = positions.get(outcome.site) else fail :unknown_period(outcome.site, outcome.period)
-    edit slot =
-      observed[at].get(outcome.period) else fail :unknown_period(outcome.site, outcome.period)
-    if slot is not none { fail :repeated_outcome(outcome.site, outcome.period) }
-    slot = outcome.value
-  }
-
-  observed
 }
 
 // Whether the schedule has just the plan's sites, and each of them keeps the plan's rules.
