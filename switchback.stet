@@ -2,6 +2,8 @@
 
 pub module
 
+part src/proofs/switchback
+
 import random
 import ./src/calendar { Calendar }
 import ./src/clean
@@ -12,6 +14,8 @@ import ./src/rules
 import ./src/schedules { Schedules }
 import ./src/standing as standings { Standing }
 import ./src/weighting { Totals }
+
+pub type Sample = weighting.Sample
 
 pub type Plan = plans.Plan
 pub type Pattern = plans.Pattern
@@ -210,20 +214,43 @@ pub fn Design.excluded(self) -> List<Exclusion> {
 // order, and only those of clean, included periods are needed.
 pub fn Design.estimate(self, schedule: Schedule, outcomes: [Outcome]) -> Estimate
     fails ScheduleProblem | EstimateProblem {
+  spec included = count_included(@plan, @plan.sites)
+  spec control = @samples_under(:control, schedule, outcomes, @plan.sites.size)
+  spec treated = @samples_under(:treated, schedule, outcomes, @plan.sites.size)
+
   claim if succeeds { is_allowed(@plan, schedule) }
+  claim succeeds
+    == (is_allowed(@plan, schedule)
+      and observations.fit_plan(outcomes, @plan)
+      and (every site in @plan.sites { has_needed_outcomes(@plan, site, schedule, outcomes) })
+      and weighting.can_compare(included, control, treated))
+  claim if succeeds {
+    weighting.is_estimate_from(result, included, control, treated)
+  }
+
+  claim if succeeds { lists_exclusions(result.excluded, @plan, @plan.sites) }
 
   @check(schedule)
   observed = observations.by_site_and_period(@plan, outcomes)
 
   var totals = Totals.new()
   for at, site in @plan.sites {
-    treatments = schedule.get(site) else panic("a checked schedule has every site")
-    totals.add_site(
-      site,
-      @groups[@group_of[at]].standings,
-      @clean_periods(treatments),
-      observed[at],
+    invariant every done in @plan.sites[..at] {
+      has_needed_outcomes(@plan, done, schedule, outcomes)
+    }
+
+    invariant totals.holds(
+      count_included(@plan, @plan.sites[..at]),
+      @samples_under(:control, schedule, outcomes, at),
+      @samples_under(:treated, schedule, outcomes, at),
     )
+
+    treatments = schedule.get(site) else panic("a checked schedule has every site")
+    marks = @clean_periods(treatments)
+    prove marks == marks_at(@plan, site, schedule)
+    prove identical(observed[at], values_at(@plan, site, outcomes))
+    proof standings_decide(self, at, schedule, outcomes)
+    totals.add_site(site, @groups[@group_of[at]].standings, marks, observed[at])
   }
 
   totals.estimate(@excluded())
@@ -261,6 +288,73 @@ pub spec fn lists_exclusions(list: [Exclusion], plan: Plan, sites: [Text]) -> Bo
         if list[earlier].site == list[later].site { list[earlier].period < list[later].period }
       }
     }
+}
+
+pub spec fn count_included(plan: Plan, sites: [Text]) -> Int {
+  sites.sum(
+    site => range_list(0, plan.periods)
+      .count(period => reason_to_exclude(plan, site, period) is none)
+  )
+}
+
+// Whether the estimate uses a period's outcome, which it does if it's included and clean.
+pub spec fn is_needed(plan: Plan, site: Str, period: Int, schedule: Schedule) -> Bool {
+  reason_to_exclude(plan, site, period) is none
+    and mark_at(plan, site, period, schedule) is not none
+}
+
+pub spec fn has_needed_outcomes(
+  plan: Plan,
+  site: Str,
+  schedule: Schedule,
+  outcomes: [Outcome],
+) -> Bool {
+  every period in 0..plan.periods {
+    if is_needed(plan, site, period, schedule) {
+      observations.value_at(outcomes, site, period) is some(value) and value.is_finite()
+    }
+  }
+}
+
+// The outcomes that are used for this treatment at the plan's first few sites, with their chances.
+pub spec fn Design.samples_under(
+  self,
+  treatment: Treatment,
+  schedule: Schedule,
+  outcomes: [Outcome],
+  sites: Int,
+) -> [Sample] {
+  if not (1 <= sites <= @plan.sites.size) { return [] }
+
+  site = @plan.sites[sites - 1]
+  @samples_under(treatment, schedule, outcomes, sites - 1) + weighting.samples_under(
+    treatment,
+    @standings_at(sites - 1),
+    marks_at(@plan, site, schedule),
+    values_at(@plan, site, outcomes),
+  )
+}
+
+spec fn Design.standings_at(self, at: Int) -> [Standing] {
+  require 0 <= at < @plan.sites.size
+
+  // They're this site's own, and hold its exact chances, rounded.
+  claim result.size == @plan.periods
+  claim standings.are_right(result, rules.allowed_rows(@plan, @plan.sites[at]), @plan.lookback)
+
+  @groups[@group_of[at]].standings
+}
+
+spec fn mark_at(plan: Plan, site: Str, period: Int, schedule: Schedule) -> Treatment? {
+  clean.clean_under(try schedule.get(site), period, plan.lookback)
+}
+
+spec fn marks_at(plan: Plan, site: Str, schedule: Schedule) -> [Treatment?] {
+  range_list(0, plan.periods).map(period => mark_at(plan, site, period, schedule))
+}
+
+spec fn values_at(plan: Plan, site: Str, outcomes: [Outcome]) -> [F64?] {
+  range_list(0, plan.periods).map(period => observations.value_at(outcomes, site, period))
 }
 
 // Whether the group has this site's schedules, of which there are some, and its standings.

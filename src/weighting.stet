@@ -45,7 +45,7 @@ EstimateProblem is Shown {
 }
 
 // An outcome that the estimate uses, and the chance that its period would be clean in this way.
-data Sample { treatment: Treatment, chance: F64, outcome: F64 }
+pub data Sample { treatment: Treatment, chance: F64, outcome: F64 }
 
 // Returns none if the estimate has no use for this period, whatever its outcome is.
 fn sample(site: Str, period: Int, standing: Standing, mark: Treatment?, observed: F64?) -> Sample?
@@ -77,9 +77,20 @@ fn sample(site: Str, period: Int, standing: Standing, mark: Treatment?, observed
 }
 
 // The sums over one treatment's samples.
-type Sums { samples: Int = 0, weight: F64 = 0.0, weighted_outcome: F64 = 0.0 }
+type Sums {
+  samples: Int = 0,
+  weight: F64 = 0.0,
+  weighted_outcome: F64 = 0.0,
+  added: ProofOnly<List<Sample>> = proof_only([]),
+}
+  claim @samples == @added.size
+  claim identical(@weight, total_weight(@added))
+  claim identical(@weighted_outcome, weighted_sum(@added))
 
 fn Sums.add(edit self, used: Sample) {
+  claim identical(@added, old @added + [used])
+
+  @added = proof_only(@added + [used])
   @samples += 1
   @weight += 1.0 / used.chance
   @weighted_outcome += used.outcome / used.chance
@@ -90,6 +101,8 @@ fn Sums.mean(self) -> F64 { @weighted_outcome / @weight }
 pub type Totals { included_periods: Int, control: Sums, treated: Sums }
 
 pub fn Totals.new() -> Totals {
+  claim result.holds(0, [], [])
+
   Totals { included_periods: 0, control: Sums {}, treated: Sums {} }
 }
 
@@ -101,8 +114,22 @@ pub fn Totals.add_site(
   outcomes: [F64?],
 ) fails EstimateProblem {
   require marks.size == standings.size, outcomes.size == standings.size
+  claim succeeds == has_needed_outcomes(standings, marks, outcomes)
+  claim if succeeds {
+    @holds(
+      old @included_periods + standings.count(standing => standing is :included(_)),
+      old @control.added + samples_under(:control, standings, marks, outcomes),
+      old @treated.added + samples_under(:treated, standings, marks, outcomes),
+    )
+  }
 
   for period, standing in standings {
+    invariant @holds(
+      old @included_periods + standings[..period].count(each => each is :included(_)),
+      old @control.added + samples_under(:control, standings[..period], marks, outcomes),
+      old @treated.added + samples_under(:treated, standings[..period], marks, outcomes),
+    )
+
     if standing is :included(_) { @included_periods += 1 }
     used = sample(site, period, standing, marks[period], outcomes[period]) else continue
     match used.treatment {
@@ -113,6 +140,12 @@ pub fn Totals.add_site(
 }
 
 pub fn Totals.estimate(self, take excluded: List<Exclusion>) -> Estimate fails EstimateProblem {
+  claim succeeds == can_compare(@included_periods, @control.added, @treated.added)
+  claim if succeeds {
+    is_estimate_from(result, @included_periods, @control.added, @treated.added)
+      and result.excluded == excluded
+  }
+
   if @included_periods == 0 { fail :all_excluded }
 
   unbiased_effect = (@treated.weighted_outcome - @control.weighted_outcome) / F64(@included_periods)
@@ -133,4 +166,91 @@ pub fn Totals.estimate(self, take excluded: List<Exclusion>) -> Estimate fails E
     control_periods: @control.samples,
     excluded,
   }
+}
+
+pub spec fn Totals.holds(
+  self,
+  included_periods: Int,
+  control: [Sample],
+  treated: [Sample],
+) -> Bool {
+  @included_periods == included_periods
+    and identical(@control.added, control)
+    and identical(@treated.added, treated)
+}
+
+// Whether each of a site's periods that's included and clean has a finite outcome.
+pub spec fn has_needed_outcomes(
+  standings: [Standing],
+  marks: [Treatment?],
+  outcomes: [F64?],
+) -> Bool {
+  every period, standing in standings {
+    if standing is :included(_) and marks.get(period) is some(some(_)) {
+      outcomes.get(period) is some(some(outcome)) and outcome.is_finite()
+    }
+  }
+}
+
+// The outcomes of a site's periods that are included, and clean under this treatment.
+pub spec fn samples_under(
+  treatment: Treatment,
+  standings: [Standing],
+  marks: [Treatment?],
+  outcomes: [F64?],
+) -> [Sample] {
+  standing = standings.last() else return []
+  period = standings.size - 1
+  earlier = samples_under(treatment, standings[..period], marks, outcomes)
+
+  :included(chances) = standing else return earlier
+  some(some(outcome)) = outcomes.get(period) else return earlier
+  if not (marks.get(period) is some(some(mark)) and mark == treatment) { return earlier }
+
+  chance = if treatment == :treated { chances.treated } else { chances.control }
+  earlier + [Sample { treatment, chance, outcome }]
+}
+
+// The estimators, as floats that are added up in the samples' order.
+
+pub spec fn is_estimate_from(
+  estimate: Estimate,
+  included_periods: Int,
+  control: [Sample],
+  treated: [Sample],
+) -> Bool {
+  identical(estimate.effect, hajek(control, treated))
+    and identical(estimate.unbiased_effect, horvitz_thompson(included_periods, control, treated))
+    and estimate.included_periods == included_periods
+    and estimate.control_periods == control.size
+    and estimate.treated_periods == treated.size
+}
+
+// Whether both treatments have samples, and no sum or result is too large for a float.
+pub spec fn can_compare(included_periods: Int, control: [Sample], treated: [Sample]) -> Bool {
+  included_periods != 0
+    and control.size > 0
+    and treated.size > 0
+    and total_weight(control).is_finite()
+    and total_weight(treated).is_finite()
+    and horvitz_thompson(included_periods, control, treated).is_finite()
+    and hajek(control, treated).is_finite()
+}
+
+spec fn hajek(control: [Sample], treated: [Sample]) -> F64 {
+  weighted_sum(treated) / total_weight(treated) - weighted_sum(control) / total_weight(control)
+}
+
+spec fn horvitz_thompson(included_periods: Int, control: [Sample], treated: [Sample]) -> F64 {
+  (weighted_sum(treated) - weighted_sum(control)) / F64(included_periods)
+}
+
+spec fn total_weight(samples: [Sample]) -> F64 {
+  last = samples.last() else return 0.0
+  total_weight(samples[..samples.size - 1]) + 1.0 / last.chance
+}
+
+spec fn weighted_sum(samples: [Sample]) -> F64 {
+  last = samples.last() else return 0.0
+  weighted_sum(samples[..samples.size - 1]) + last.outcome / last.chance
 }
