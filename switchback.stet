@@ -256,6 +256,43 @@ pub fn Design.estimate(self, schedule: Schedule, outcomes: [Outcome]) -> Estimat
   totals.estimate(@excluded())
 }
 
+// Nothing that's reported for an excluded or unclean period can move the estimate, or stop it.
+pub proof fn unused_outcomes_change_nothing(
+  design: Design,
+  schedule: Schedule,
+  one: [Outcome],
+  other: [Outcome],
+) {
+  require observations.fit_plan(one, design.plan), observations.fit_plan(other, design.plan)
+  require agree_where_needed(design.plan, schedule, one, other)
+  claim if design.estimate(schedule, one) returns first {
+    design.estimate(schedule, other) returns second
+      and identical(first.effect, second.effect)
+      and identical(first.unbiased_effect, second.unbiased_effect)
+  }
+
+  same_samples(design, :control, schedule, one, other, design.plan.sites.size)
+  same_samples(design, :treated, schedule, one, other, design.plan.sites.size)
+}
+
+pub spec fn agree_where_needed(
+  plan: Plan,
+  schedule: Schedule,
+  one: [Outcome],
+  other: [Outcome],
+) -> Bool {
+  every site in plan.sites {
+    every period in 0..plan.periods {
+      if is_needed(plan, site, period, schedule) {
+        identical(
+          observations.value_at(one, site, period),
+          observations.value_at(other, site, period),
+        )
+      }
+    }
+  }
+}
+
 // Whether the schedule has just the plan's sites, and each of them keeps the plan's rules.
 pub spec fn is_allowed(plan: Plan, schedule: Schedule) -> Bool {
   (every site in plan.sites {

@@ -24,3 +24,55 @@ proof fn standings_decide(design: Design, at: Int, schedule: Schedule, outcomes:
   prove own.map(standing => standing is :included(_))
     == range_list(0, plan.periods).map(period => reason_to_exclude(plan, site, period) is none)
 }
+
+proof fn same_samples(
+  design: Design,
+  treatment: Treatment,
+  schedule: Schedule,
+  one: [Outcome],
+  other: [Outcome],
+  sites: Int,
+) {
+  require 0 <= sites <= design.plan.sites.size,
+    agree_where_needed(design.plan, schedule, one, other)
+  claim identical(
+    design.samples_under(treatment, schedule, one, sites),
+    design.samples_under(treatment, schedule, other, sites),
+  )
+
+  if sites > 0 {
+    site = design.plan.sites[sites - 1]
+    same_samples(design, treatment, schedule, one, other, sites - 1)
+    same_site_samples(
+      treatment,
+      design.standings_at(sites - 1),
+      marks_at(design.plan, site, schedule),
+      values_at(design.plan, site, one),
+      values_at(design.plan, site, other),
+    )
+  }
+}
+
+proof fn same_site_samples(
+  treatment: Treatment,
+  own: [Standing],
+  marks: [Treatment?],
+  one: [F64?],
+  other: [F64?],
+) {
+  require own.size <= marks.size, own.size <= one.size, own.size <= other.size
+  require every period, standing in own {
+    if standing is :included(_) and marks[period] is not none {
+      identical(one[period], other[period])
+    }
+  }
+
+  claim identical(
+    weighting.samples_under(treatment, own, marks, one),
+    weighting.samples_under(treatment, own, marks, other),
+  )
+
+  if own.size > 0 {
+    same_site_samples(treatment, own[..own.size - 1], marks, one, other)
+  }
+}
