@@ -8,6 +8,9 @@ import ./plan { Treatment }
 // totals[n] is the sum of the counts for fewer than n periods.
 pub type Counts { totals: List<Nat> }
   claim @totals.size >= 1
+  claim every later in 0..@totals.size {
+    every earlier in 0..later { @totals[earlier].value() <= @totals[later].value() }
+  }
 
 pub fn Counts.new() -> Counts {
   claim result.size() == 0
@@ -41,6 +44,12 @@ pub fn Counts.beside_run(self, periods: Int, run: Lengths) -> Nat {
 // Numbers the ways that beside_run counts, and finds the one with this rank. Returns how many
 // periods its run leaves, and its rank among the ways to fill those.
 pub fn Counts.locate(self, periods: Int, run: Lengths, rank: Nat) -> (Int, Nat) {
+  proved require 1 <= run.shortest and run.longest <= periods <= @size()
+  proved require rank.value() < @count_beside(periods, run.shortest, run.longest)
+  claim run.has(periods - result.0) and result.1.value() < @count(result.0)
+  claim rank.value()
+    == @count_beside(periods, periods - result.0 + 1, run.longest) + result.1.value()
+
   position = @totals[periods - run.longest].add(rank)
   left = @totals.partition_point(total => total.compare(position) <= 0) - 1
   (left, minus(position, @totals[left]))

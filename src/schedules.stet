@@ -5,7 +5,7 @@ part proofs/schedules
 
 import big { Nat }
 import random { Rng }
-import ./calendar { Calendar }
+import ./calendar { Calendar, first_of_run }
 import ./counts { ByTreatment, Counts }
 import ./plan { Treatment }
 import ./rows { all_rows, count_by_cases, count_by_parts, is_steady, one_row_is_steady }
@@ -58,11 +58,20 @@ pub fn Schedules.count(self) -> Nat {
 
 // Returns one of the schedules, each equally likely. There has to be at least one.
 pub fn Schedules.draw(self, edit rng: Rng) -> List<Treatment> {
+  claim result.size == @calendar.periods and @calendar.allows(0, result)
+
   @with_rank(below(@count(), edit rng))
 }
 
 // Each rank from 0 to count() - 1 gives a different schedule.
 fn Schedules.with_rank(self, rank: Nat) -> List<Treatment> {
+  proved require rank.value() < @calendar.rows().size
+  claim result.size == @calendar.periods and @calendar.allows(0, result)
+
+  // The schedule tells which rank gave it, so no two ranks give the same one.
+  claim @rank_of(result) == rank.value()
+
+  proof count_by_first_treatment(@calendar)
   var left = @calendar.periods, treatment = Treatment.control, rest = rank
   if rank.checked_sub(@endings.control.at(left)) is some(past_control) {
     treatment = :treated
@@ -71,9 +80,20 @@ fn Schedules.with_rank(self, rank: Nat) -> List<Treatment> {
 
   var treatments = List<Treatment>()
   while left > 0 {
+    invariant left >= 0 and treatments.size == @calendar.periods - left
+    invariant @calendar.allows(0, treatments) and treatments.last() != treatment
+    invariant rest.value() < count_endings(@calendar, treatment, left)
+    invariant rank.value()
+      == rest.value()
+        + if treatments.is_empty() { @first_rank(treatment) } else { @rank_of(treatments) }
+    decreases left
+
+    spec before = treatments
+    proof count_by_first_run(@calendar, @endings.of(treatment.other()), treatment, left, 1)
     lengths = @calendar.lengths_from(treatment, treatments.size)
     (left, rest) = @endings.of(treatment.other()).locate(left, lengths, rest)
     treatments.grow_to(@calendar.periods - left, treatment)
+    proof add_run(self, before, treatments, treatment)
     treatment = treatment.other()
   }
 
@@ -83,6 +103,7 @@ fn Schedules.with_rank(self, rank: Nat) -> List<Treatment> {
 // Draws again until the number fits, since taking a remainder would favor the low ones.
 fn below(limit: Nat, edit rng: Rng) -> Nat {
   require not limit.is_zero()
+  claim result.value() < limit.value()
 
   loop {
     limbs = List.filled_by(limit.limbs.size, _ => rng.next())

@@ -86,7 +86,7 @@ proof fn stays_treated(row: [Treatment], later: Int) {
   if later > 0 { stays_treated(row, later - 1) }
 }
 
-spec fn first_of_run(row: [Treatment], period: Int) -> Int {
+pub spec fn first_of_run(row: [Treatment], period: Int) -> Int {
   require 0 <= period < row.size
   claim 0 <= result <= period and every at in result..=period { row[at] == row[period] }
   claim result == 0 or row[result - 1] != row[period]

@@ -148,3 +148,46 @@ proof fn count_by_first_treatment(calendar: Calendar) {
     row => is_ending(calendar, row, :treated),
   )
 }
+
+// Schedules that begin on control come first.
+spec fn Schedules.first_rank(self, treatment: Treatment) -> Int {
+  if treatment == :treated { @endings.control.count(@calendar.periods) } else { 0 }
+}
+
+// The lowest rank of the schedules that begin with these whole runs. Longer runs come first.
+spec fn Schedules.rank_of(self, runs: [Treatment]) -> Int {
+  decreases runs.size
+
+  treatment = runs.last() else return 0
+  first = first_of_run(runs, runs.size - 1)
+  earlier = if first == 0 { @first_rank(treatment) } else { @rank_of(runs[..first]) }
+  earlier + @count_longer(treatment, first, runs.size - first)
+}
+
+// Counts the ways to go on from period `first` with a run that's longer than this.
+spec fn Schedules.count_longer(self, treatment: Treatment, first: Int, length: Int) -> Int {
+  if not (0 <= first < @calendar.periods) { return 0 }
+
+  longest = @calendar.lengths_from(treatment, first).longest
+  @endings.of(treatment.other()).count_beside(@calendar.periods - first, length + 1, longest)
+}
+
+proof fn add_run(
+  schedules: Schedules,
+  before: [Treatment],
+  after: [Treatment],
+  treatment: Treatment,
+) {
+  require before.size < after.size, after[..before.size] == before
+  require is_steady(after, before.size, after.size, treatment), before.last() != treatment
+  require schedules.calendar.allows(0, before)
+  require schedules.calendar.allows_run(treatment, before.size, after.size - before.size)
+  claim schedules.calendar.allows(0, after)
+  claim schedules.rank_of(after)
+    == schedules.count_longer(treatment, before.size, after.size - before.size)
+      + if before.is_empty() { schedules.first_rank(treatment) } else { schedules.rank_of(before) }
+
+  schedules.calendar.allows_by_parts(0, after, before.size)
+  schedules.calendar.allows_one_run(before.size, after[before.size..], treatment)
+  prove first_of_run(after, after.size - 1) == before.size
+}
