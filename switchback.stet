@@ -10,6 +10,7 @@ import ./src/clean
 import ./src/exposure
 import ./src/outcomes as observations
 import ./src/plan as plans
+import ./src/rows { each_row_is_listed_once }
 import ./src/rules
 import ./src/schedules { Schedules }
 import ./src/standing as standings { Standing }
@@ -59,6 +60,10 @@ pub type Design {
   claim every at, site in @plan.sites {
     0 <= @group_of[at] < @groups.size and @groups[@group_of[at]].is_for(@plan, site)
   }
+  claim every at, position in @group_of {
+    0 <= position < @groups.size and @groups[position].members.has(at)
+  }
+  claim every group in @groups { is_shared(group.calendar, @plan, group.members) }
 
 // The sites that have one calendar, by their positions in the plan. Exact counts take memory in
 // proportion to the square of the periods, so they aren't kept. A call that needs them works them
@@ -79,10 +84,13 @@ pub fn Design.new(plan: Plan) -> Design fails PlanProblem {
   var groups = List<Group>(), group_of = List.filled(plan.sites.size, 0)
   for calendar, members in sharing {
     invariant group_of.size == plan.sites.size
+    invariant every made in groups { is_shared(made.calendar, plan, made.members) }
     invariant every done, sites in sharing {
       if not _rest.has(done) {
         every at in sites {
-          0 <= group_of[at] < groups.size and groups[group_of[at]].is_for(plan, plan.sites[at])
+          0 <= group_of[at] < groups.size
+            and groups[group_of[at]].is_for(plan, plan.sites[at])
+            and groups[group_of[at]].members.has(at)
         }
       }
     }
@@ -142,14 +150,30 @@ pub fn Design.draw(self, seed: i128) -> Schedule {
   claim is_allowed(@plan, result)
 
   var schedule = Map.of(@plan.sites, site => (site, List<Treatment>()))
-  for group in @groups {
+  for position, group in @groups {
+    invariant every site, _ in schedule { @plan.sites.has(site) }
+    invariant every at, site in @plan.sites {
+      if @group_of[at] < position { is_drawn(@plan, site, schedule) }
+    }
+
     schedules = Schedules.new(group.calendar)
-    for member in group.members {
+    for done, member in group.members {
+      invariant every site, _ in schedule { @plan.sites.has(site) }
+      invariant every at, site in @plan.sites {
+        if @group_of[at] < position or group.members[..done].has(at) {
+          is_drawn(@plan, site, schedule)
+        }
+      }
+
       var rng = random.stream(seed, member)
-      schedule[@plan.sites[member]] = schedules.draw(edit rng)
+      treatments = schedules.draw(edit rng)
+      proof is_among_the_rows(group.calendar, @plan, @plan.sites[member], treatments)
+      schedule[@plan.sites[member]] = treatments
     }
   }
 
+  // So the check never fails. It's cheap, and stays as a second line of defense.
+  prove is_allowed(@plan, schedule)
   @check(schedule) catch problem { panic("drew a schedule that breaks the plan: {problem}") }
   schedule
 }

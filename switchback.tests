@@ -48,6 +48,25 @@ test "sites with the same rules are drawn independently and evenly" {
   expect seen.size == 9 and seen.all((_, count) => 150 <= count <= 250)
 }
 
+test "sites with different rules are drawn independently and evenly" {
+  plan = Plan {
+    sites: ["a", "b", "c"],
+    periods: 3,
+    pattern: :back_and_forth,
+    lookback: 0,
+    blackouts: [Blackout { first: 0, last: 0, site: "b" }],
+    treated_runs: RunLimits { shortest: 2 },
+  }
+
+  design = Design.new(plan)
+  var seen = Map<List<List<Treatment>>, Int>()
+  for seed in 0..6400 { seen.increment(design.draw(seed).values()) }
+
+  // Each of the 4 * 2 * 4 triples is expected 200 times, with a standard deviation of 14.
+  expect plan.sites.map(site => allowed_rows(plan, site).size) == [4, 2, 4]
+  expect seen.size == 32 and seen.all((_, count) => 145 <= count <= 255)
+}
+
 // Users may keep just the seed, so a change here would pair their outcomes with the wrong schedule.
 test "a seed keeps its schedule" {
   expect Design.new(fortnight()).draw(2027).values()

@@ -1,6 +1,19 @@
-// Steps in the proofs about Design.estimate.
+// Steps in the proofs about Design.draw and Design.estimate.
 
 part of switchback
+
+spec fn is_drawn(plan: Plan, site: Str, schedule: Schedule) -> Bool {
+  schedule.get(site) is some(treatments) and rules.keeps_rules(plan, site, treatments)
+}
+
+proof fn is_among_the_rows(calendar: Calendar, plan: Plan, site: Str, row: [Treatment]) {
+  require calendar.rows() == rules.allowed_rows(plan, site)
+  require row.size == calendar.periods, calendar.allows(0, row)
+  claim rules.keeps_rules(plan, site, row)
+
+  each_row_is_listed_once(row)
+  prove calendar.rows().has(row)
+}
 
 // What a site's standings say is what its allowed schedules do.
 proof fn standings_decide(design: Design, at: Int, schedule: Schedule, outcomes: [Outcome]) {
