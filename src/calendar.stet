@@ -84,6 +84,9 @@ fn streaks(flags: [Bool]) -> List<Int> {
 }
 
 pub fn Calendar.may_begin(self, treatment: Treatment, period: Int) -> Bool {
+  proved require 0 <= period < @periods
+  claim never panics
+
   match treatment {
     :treated => not @is_frozen[period]
     // Beginning the trial on control isn't a switch.
@@ -93,6 +96,9 @@ pub fn Calendar.may_begin(self, treatment: Treatment, period: Int) -> Bool {
 
 // The lengths of a run whose first period is `first`.
 pub fn Calendar.lengths_from(self, treatment: Treatment, first: Int) -> Lengths {
+  proved require 0 <= first < @periods
+  claim never panics
+
   match treatment {
     :treated => fit(@treated_runs, @treatable_from[first])
     :control => fit(@control_runs, @periods - first)
@@ -101,6 +107,9 @@ pub fn Calendar.lengths_from(self, treatment: Treatment, first: Int) -> Lengths 
 
 // The lengths of a run whose last period is `last`.
 pub fn Calendar.lengths_through(self, treatment: Treatment, last: Int) -> Lengths {
+  proved require 0 <= last < @periods
+  claim never panics
+
   match treatment {
     :treated => fit(@treated_runs, @treatable_through[last])
     :control => fit(@control_runs, last + 1)

@@ -27,6 +27,7 @@ pub fn Counts.push(edit self, count: Nat) {
 }
 
 pub fn Counts.at(self, periods: Int) -> Nat {
+  proved require 0 <= periods < @size()
   claim result.value() == @count(periods)
 
   minus(@totals[periods + 1], @totals[periods])
@@ -35,6 +36,7 @@ pub fn Counts.at(self, periods: Int) -> Nat {
 // Returns the ways to fill what's left of `periods` when a run of one of these lengths is taken
 // off.
 pub fn Counts.beside_run(self, periods: Int, run: Lengths) -> Nat {
+  proved require 1 <= run.shortest and run.longest <= periods <= @size()
   claim result.value() == @count_beside(periods, run.shortest, run.longest)
 
   if run.longest < run.shortest { return Nat.zero() }
@@ -56,6 +58,7 @@ pub fn Counts.locate(self, periods: Int, run: Lengths, rank: Nat) -> (Int, Nat) 
 }
 
 pub fn minus(whole: Nat, part: Nat) -> Nat {
+  proved require part.value() <= whole.value()
   claim result.value() == whole.value() - part.value()
 
   whole.checked_sub(part) else panic("a count of schedules is less than a part of it")
