@@ -120,3 +120,11 @@ test "no excluded period's outcome reaches the estimate, at any site" {
   expect design.estimate(schedule, included) == design.estimate(schedule, outcomes)
   expect design.estimate(schedule, included + spoiled) == design.estimate(schedule, outcomes)
 }
+
+test "a missing outcome is refused, and named, at any site" {
+  plan = roomy_plan(:back_and_forth, 0)
+  design = Design.new(plan)
+  lost = each(five_sites)
+  outcomes = shuffled_outcomes(plan, 3).filter(each => each.site != lost or each.period != 5)
+  expect design.estimate(design.draw(3), outcomes) fails :missing_outcome(site, 5) and site == lost
+}
