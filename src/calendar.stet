@@ -5,10 +5,7 @@ part proofs/calendar
 
 import ./plan { Blackout, BlackoutKind, Pattern, Plan, RunLimits, Treatment, is_valid }
 import ./rows { all_rows }
-import ./rules {
-  allowed_rows, is_run, keeps_blackout, keeps_blackouts, keeps_rules, keeps_run_limits,
-  never_reverts,
-}
+import ./rules { allowed_rows, is_run, keeps_rules }
 
 pub type Calendar {
   pub readonly periods: Int,
@@ -38,16 +35,7 @@ pub fn Calendar.new(plan: Plan, site: Str) -> Calendar {
   claim result.rows() == allowed_rows(plan, site) by { has_the_allowed_rows(result, plan, site) }
 
   var is_treatable = List.filled(plan.periods, true), is_frozen = List.filled(plan.periods, false)
-  for at, blackout in plan.blackouts {
-    invariant is_treatable.size == plan.periods and is_frozen.size == plan.periods
-    invariant every period, flag in is_treatable {
-      flag != is_covered(plan.blackouts[..at], site, :no_treatment, period)
-    }
-
-    invariant every period, flag in is_frozen {
-      flag == is_covered(plan.blackouts[..at], site, :no_switching, period)
-    }
-
+  for blackout in plan.blackouts {
     if not blackout.applies_to(site) { continue }
     match blackout.kind {
       :no_treatment => is_treatable[blackout.first..blackout.last + 1].fill(false)
@@ -72,10 +60,7 @@ fn streaks(flags: [Bool]) -> List<Int> {
   claim are_streaks(flags, result)
 
   var lengths = List<Int>(), length = 0
-  for at, flag in flags {
-    invariant lengths.size == at and is_streak(flags, at - 1, length)
-    invariant every last, streak in lengths { is_streak(flags, last, streak) }
-
+  for flag in flags {
     length = if flag { length + 1 } else { 0 }
     lengths.push(length)
   }

@@ -68,6 +68,7 @@ fn count_openings(calendar: Calendar) -> ByTreatment {
 
   var openings = ByTreatment {}
   for filled in 0..calendar.periods {
+    // Both treatments have a right count for each shorter opening.
     invariant holds_openings(calendar, openings.control, :control, filled)
     invariant holds_openings(calendar, openings.treated, :treated, filled)
 
@@ -85,7 +86,6 @@ fn count_openings(calendar: Calendar) -> ByTreatment {
         openings.of(previous).beside_run(filled, calendar.lengths_through(previous, filled - 1))
       }
 
-      prove count.value() == count_openings_for(calendar, next, filled)
       openings.of(next).push(count)
     }
   }
@@ -128,7 +128,6 @@ fn count_clean(
 
   prove clean_ways(calendar.rows(), treatment, lookback, lookback + 1) == 0
   for period in lookback..calendar.periods {
-    invariant counts.size == calendar.periods
     invariant every at, done in counts {
       done.value()
         == if at < period { clean_ways(calendar.rows(), treatment, at, lookback) } else { 0 }

@@ -22,7 +22,6 @@ pub proof fn each_row_is_listed_once(row: [Treatment]) {
     shorter = all_rows(row.size - 1)
     each_row_is_listed_once(start)
     count_by_last(row.size, listed => listed == row)
-    prove row == start + [last]
     count_same(shorter, listed => listed + [last] == row, listed => listed == start)
     count_range(shorter, listed => listed + [last.other()] == row)
   }
@@ -53,7 +52,6 @@ pub proof fn count_by_parts(
 
   count_with_tail(cut, periods, [], start_passes, end_passes)
   count_same(all_rows(periods), passes, row => parts_pass(row, cut, [], start_passes, end_passes))
-  count_same(all_rows(periods - cut), end_passes, row => end_passes(row + []))
 }
 
 spec fn parts_pass(
@@ -149,5 +147,4 @@ pub proof fn one_row_is_steady(periods: Int, treatment: Treatment) {
 
   steady = range_list(0, periods).map(_ => treatment)
   each_row_is_listed_once(steady)
-  count_same(all_rows(periods), row => is_steady(row, 0, periods, treatment), row => row == steady)
 }

@@ -26,10 +26,7 @@ pub fn Schedules.new(calendar: Calendar) -> Schedules {
   // A run of either treatment may end the trial.
   for treatment in Treatment.all { endings.of(treatment).push(Nat.from_u64(1)) }
 
-  for left in 1..calendar.periods + 1 {
-    invariant holds_endings(calendar, endings.control, :control, left)
-    invariant holds_endings(calendar, endings.treated, :treated, left)
-
+  for left in 1..=calendar.periods {
     first = calendar.periods - left
     for at, treatment in Treatment.all {
       invariant holds_endings(calendar, endings.control, :control, left + Int(at > 0))
@@ -42,7 +39,6 @@ pub fn Schedules.new(calendar: Calendar) -> Schedules {
         Nat.zero()
       }
 
-      prove count.value() == count_endings(calendar, treatment, left)
       endings.of(treatment).push(count)
     }
   }
@@ -81,6 +77,8 @@ fn Schedules.with_rank(self, rank: Nat) -> List<Treatment> {
   var treatments = List<Treatment>()
   while left > 0 {
     invariant left >= 0 and treatments.size == @calendar.periods - left
+
+    // What's been filled is made of whole, allowed runs, and `rest` ranks the ways to finish it.
     invariant @calendar.allows(0, treatments) and treatments.last() != treatment
     invariant rest.value() < count_endings(@calendar, treatment, left)
     invariant rank.value()

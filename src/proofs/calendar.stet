@@ -11,12 +11,6 @@ proof fn has_the_allowed_rows(calendar: Calendar, plan: Plan, site: Str) {
   } by {
     calendar.allows_just_the_rules(plan, site, row)
   }
-
-  filter_same(
-    all_rows(plan.periods),
-    row => calendar.allows(0, row),
-    row => keeps_rules(plan, site, row),
-  )
 }
 
 pub proof fn Calendar.allows_just_the_rules(self, plan: Plan, site: Str, row: [Treatment]) {
@@ -28,28 +22,9 @@ pub proof fn Calendar.allows_just_the_rules(self, plan: Plan, site: Str, row: [T
       period_is_allowed(self, row, period)
     }
 
-    prove keeps_blackouts(plan.blackouts, site, row)
-    prove keeps_run_limits(plan, row)
     if plan.pattern == :staggered {
       prove every period in 1..row.size {
         if row[period - 1] == :treated { row[period] == :treated }
-      }
-
-      prove every later in 0..row.size {
-        every earlier in 0..later {
-          if row[earlier] == :treated { row[later] == :treated }
-        }
-      } by {
-        stays_treated(row, later)
-      }
-    }
-  }
-
-  if keeps_rules(plan, site, row) {
-    prove every period in 0..row.size { @allows_period(row, period) }
-    prove every last in 0..row.size {
-      every first in 0..=last {
-        if is_run(row, first, last) { @allows_run(row[last], first, last - first + 1) }
       }
     }
   }
@@ -71,19 +46,6 @@ proof fn period_is_allowed(calendar: Calendar, row: [Treatment], period: Int) {
   last = last_of_run(row, period)
   prove is_run(row, first, last)
   prove calendar.allows_run(row[last], first, last - first + 1)
-}
-
-proof fn stays_treated(row: [Treatment], later: Int) {
-  require 0 <= later < row.size
-  require every period in 1..row.size {
-    if row[period - 1] == :treated { row[period] == :treated }
-  }
-
-  claim every earlier in 0..later {
-    if row[earlier] == :treated { row[later] == :treated }
-  }
-
-  if later > 0 { stays_treated(row, later - 1) }
 }
 
 pub spec fn first_of_run(row: [Treatment], period: Int) -> Int {
@@ -135,15 +97,7 @@ proof fn streaks_meet(flags: [Bool], backward: [Int], through: [Int]) {
   claim streaks_agree(backward.reversed(), through)
   claim every at, flag in flags { flag == (through[at] > 0) }
 
-  from = backward.reversed()
   prove every at, flag in flags { flag == (through[at] > 0) }
-  prove every first, length in from {
-    0 <= length <= flags.size - first
-      and (every at in first..first + length { flags[at] })
-      and (first + length == flags.size or not flags[first + length])
-  } by {
-    prove is_streak(flags.reversed(), flags.size - 1 - first, length)
-  }
 }
 
 // Where the treatment switches, what comes before and what comes after don't limit each other.
@@ -152,51 +106,9 @@ pub proof fn Calendar.allows_by_parts(self, start: Int, stretch: [Treatment], cu
   require cut == 0 or cut == stretch.size or stretch[cut - 1] != stretch[cut]
   claim @allows(start, stretch)
     == (@allows(start, stretch[..cut]) and @allows(start + cut, stretch[cut..]))
-
-  before = stretch[..cut]
-  after = stretch[cut..]
-  if @allows(start, stretch) {
-    prove every last in 0..before.size {
-      every first in 0..=last {
-        if is_run(before, first, last) {
-          @allows_run(before[last], start + first, last - first + 1)
-        }
-      }
-    } by {
-      prove is_run(stretch, first, last)
-    }
-
-    prove every last in 0..after.size {
-      every first in 0..=last {
-        if is_run(after, first, last) {
-          @allows_run(after[last], start + cut + first, last - first + 1)
-        }
-      }
-    } by {
-      prove is_run(stretch, cut + first, cut + last)
-    }
-  }
-
-  if @allows(start, before) and @allows(start + cut, after) {
-    prove every last in 0..stretch.size {
-      every first in 0..=last {
-        if is_run(stretch, first, last) {
-          @allows_run(stretch[last], start + first, last - first + 1)
-        }
-      }
-    } by {
-      prove if last < cut {
-        is_run(before, first, last)
-      } else {
-        is_run(after, first - cut, last - cut)
-      }
-    }
-  }
 }
 
 pub proof fn Calendar.allows_one_run(self, start: Int, run: [Treatment], treatment: Treatment) {
   require run.size >= 1, every given in run { given == treatment }
   claim @allows(start, run) == @allows_run(treatment, start, run.size)
-
-  prove is_run(run, 0, run.size - 1)
 }

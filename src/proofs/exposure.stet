@@ -71,8 +71,6 @@ proof fn count_by_last_run(
       row => is_long_start(calendar, row, treatment, least + 1),
       row => has_last_run(calendar, row, treatment, least),
     )
-    prove before.count(filled - least) == count_openings_for(calendar, treatment, filled - least)
-    prove calendar.lengths_from(treatment, filled - least).has(least) == lengths.has(least)
   }
 }
 
@@ -113,8 +111,6 @@ proof fn count_with_last_run(calendar: Calendar, treatment: Treatment, filled: I
       start => is_opening(calendar, start, treatment),
       run => is_steady(run, 0, length, treatment),
     )
-  } else {
-    count_range(all_rows(filled), row => has_last_run(calendar, row, treatment, length))
   }
 }
 
@@ -127,7 +123,7 @@ proof fn split_last_run(calendar: Calendar, row: [Treatment], treatment: Treatme
       and is_opening(calendar, row[..first], treatment)
       and is_steady(row[first..], 0, length, treatment))
 
-  prove is_steady(row, first, row.size, treatment) == is_steady(row[first..], 0, length, treatment)
+  // Cut the row where its last run begins.
   if is_steady(row, first, row.size, treatment) and (first == 0 or row[first - 1] != treatment) {
     calendar.allows_by_parts(0, row, first)
     calendar.allows_one_run(first, row[first..], treatment)
@@ -190,7 +186,6 @@ proof fn add_arrivals(calendar: Calendar, treatment: Treatment, period: Int, loo
       )
 
   count_among_all_rows(calendar, treatment, period, lookback)
-  count_among_all_rows(calendar, treatment, period, lookback + 1)
   count_by_cases(
     all_rows(calendar.periods),
     row => is_clean_schedule(calendar, row, treatment, period, lookback),
@@ -202,8 +197,6 @@ proof fn add_arrivals(calendar: Calendar, treatment: Treatment, period: Int, loo
       == (is_opening(calendar, row[..first], treatment)
         and is_long_ending(calendar, row[first..], treatment, lookback + 1))
   } by {
-    prove is_steady(row, first, period + 1, treatment)
-      == is_steady(row[first..], 0, lookback + 1, treatment)
     if first == 0 or row[first - 1] != row[first] { calendar.allows_by_parts(0, row, first) }
   }
 
@@ -241,7 +234,6 @@ proof fn remove_departures(calendar: Calendar, treatment: Treatment, period: Int
       )
 
   count_among_all_rows(calendar, treatment, period, lookback)
-  count_among_all_rows(calendar, treatment, end, lookback + 1)
   count_by_cases(
     all_rows(calendar.periods),
     row => is_clean_schedule(calendar, row, treatment, period, lookback),
@@ -253,8 +245,6 @@ proof fn remove_departures(calendar: Calendar, treatment: Treatment, period: Int
       == (is_long_start(calendar, row[..end], treatment, lookback + 1)
         and is_ending(calendar, row[end..], treatment.other()))
   } by {
-    prove is_steady(row, period - lookback, end, treatment)
-      == is_steady(row[..end], period - lookback, end, treatment)
     if end == row.size or row[period] != row[end] { calendar.allows_by_parts(0, row, end) }
   }
 

@@ -65,9 +65,7 @@ pub proof fn count_by_first_run(
       0
     }
 
-  if least > left {
-    count_range(all_rows(left), row => is_long_ending(calendar, row, treatment, least))
-  } else {
+  if least <= left {
     count_by_first_run(calendar, after, treatment, left, least + 1)
     count_with_first_run(calendar, treatment, left, least)
     count_by_cases(
@@ -76,7 +74,6 @@ pub proof fn count_by_first_run(
       row => is_long_ending(calendar, row, treatment, least + 1),
       row => has_first_run(calendar, row, treatment, least),
     )
-    prove after.count(left - least) == count_endings(calendar, treatment.other(), left - least)
   }
 }
 
@@ -116,8 +113,6 @@ proof fn count_with_first_run(calendar: Calendar, treatment: Treatment, left: In
       run => is_steady(run, 0, length, treatment),
       rest => is_ending(calendar, rest, treatment.other()),
     )
-  } else {
-    count_range(all_rows(left), row => has_first_run(calendar, row, treatment, length))
   }
 }
 
@@ -130,6 +125,7 @@ proof fn split_first_run(calendar: Calendar, row: [Treatment], treatment: Treatm
       and is_steady(row[..length], 0, length, treatment)
       and is_ending(calendar, row[length..], treatment.other()))
 
+  // Cut the row where its first run ends.
   if is_steady(row, 0, length, treatment) and (row.size == length or row[length] != treatment) {
     calendar.allows_by_parts(first, row, length)
     calendar.allows_one_run(first, row[..length], treatment)
@@ -186,8 +182,4 @@ proof fn add_run(
   claim schedules.rank_of(after)
     == schedules.count_longer(treatment, before.size, after.size - before.size)
       + if before.is_empty() { schedules.first_rank(treatment) } else { schedules.rank_of(before) }
-
-  schedules.calendar.allows_by_parts(0, after, before.size)
-  schedules.calendar.allows_one_run(before.size, after[before.size..], treatment)
-  prove first_of_run(after, after.size - 1) == before.size
 }

@@ -33,9 +33,6 @@ proof fn standings_decide(design: Design, at: Int, schedule: Schedule, outcomes:
   prove every period, standing in own {
     (standing is :included(_)) == (reason_to_exclude(plan, site, period) is none)
   }
-
-  prove own.map(standing => standing is :included(_))
-    == range_list(0, plan.periods).map(period => reason_to_exclude(plan, site, period) is none)
 }
 
 proof fn same_samples(
