@@ -243,11 +243,15 @@ pub fn Design.estimate(self, schedule: Schedule, outcomes: [Outcome]) -> Estimat
   spec treated = @samples_under(:treated, schedule, outcomes, @plan.sites.size)
 
   claim if succeeds { is_allowed(@plan, schedule) }
+
+  // Which problem it reports, and the number in :one_sided, are only tested.
   claim succeeds
     == (is_allowed(@plan, schedule)
       and observations.fit_plan(outcomes, @plan)
       and (every site in @plan.sites { has_needed_outcomes(@plan, site, schedule, outcomes) })
       and weighting.can_compare(included, control, treated))
+
+  // The estimate is made from the included, clean periods' outcomes, and from no others.
   claim if succeeds {
     weighting.is_estimate_from(result, included, control, treated)
   }
@@ -280,7 +284,8 @@ pub fn Design.estimate(self, schedule: Schedule, outcomes: [Outcome]) -> Estimat
   totals.estimate(@excluded())
 }
 
-// Nothing that's reported for an excluded or unclean period can move the estimate, or stop it.
+// Whether an excluded or unclean period has an outcome, and what it is, can't move the estimate or
+// stop it. A second outcome for such a period is still refused.
 pub proof fn unused_outcomes_change_nothing(
   design: Design,
   schedule: Schedule,
