@@ -54,3 +54,12 @@ test "a chance prints in lowest terms" {
   expect "{chance(6, 16)} {chance(0, 5)} {chance(5, 5)}" == "3/8 0/1 1/1"
   expect chance(6, 16).to_float() == 0.375
 }
+
+// The proofs take to_float as it is. Dividing two exact floats also rounds only once.
+test "a chance's float is the nearest, however large its counts are" (ways: u32, others: u32) {
+  out_of = Int(ways) + Int(others) + 1
+  small = chance(ways, out_of)
+  scale = Nat.from_u64(3).pow(each(0, 40, 2000))
+  scaled = Chance { ways: small.ways.mul(scale), out_of: small.out_of.mul(scale) }
+  expect scaled.to_float() == F64(ways) / F64(out_of)
+}
