@@ -101,6 +101,16 @@ test "each site has its own exposure chances" {
     and "{south[8].treated} {south[8].control}" == "1/8 3/4"
 }
 
+test "a blackout that's long past leaves two sites with equal chances" {
+  design =
+    Design.new(Plan { ..fortnight(), treated_runs: RunLimits {}, control_runs: RunLimits {} })
+  north = design.exposures("north") else panic("north is in the plan")
+  south = design.exposures("south") else panic("south is in the plan")
+  expect "{north[12].treated} {south[12].treated}" == "1/4 1/4"
+  expect north[12].treated == south[12].treated
+  expect north[12] == south[12] and north[7] != south[7]
+}
+
 fn expect_model_exposures(plan: Plan) {
   design = design_for(plan) else return
   for site in plan.sites {
