@@ -55,11 +55,28 @@ test "a chance prints in lowest terms" {
   expect chance(6, 16).to_float() == 0.375
 }
 
+// These are so few that two fractions are often equal.
+type Few = Int where 0 <= it <= 4
+
+fn scaled_by(chance: Chance, scale: Nat) -> Chance {
+  Chance { ways: chance.ways.mul(scale), out_of: chance.out_of.mul(scale) }
+}
+
+test "two chances are equal just if they print alike, whatever their counts" (a: Few, b: Few) {
+  one = scaled_by(chance(a, a + b + 1), Nat.from_u64(3).pow(each(0, 2000)))
+  other = chance(each(0..=6), each(6, 12))
+  expect (one == other) == ("{one}" == "{other}")
+}
+
+test "chances that round to the same float can still differ" {
+  huge = Nat.from_u64(3).pow(2000)
+  tiny = Chance { ways: Nat.from_u64(1), out_of: huge }
+  expect tiny.to_float() == 0.0 and tiny != Chance { ways: Nat.zero(), out_of: huge }
+}
+
 // The proofs take to_float as it is. Dividing two exact floats also rounds only once.
 test "a chance's float is the nearest, however large its counts are" (ways: u32, others: u32) {
   out_of = Int(ways) + Int(others) + 1
-  small = chance(ways, out_of)
-  scale = Nat.from_u64(3).pow(each(0, 40, 2000))
-  scaled = Chance { ways: small.ways.mul(scale), out_of: small.out_of.mul(scale) }
+  scaled = scaled_by(chance(ways, out_of), Nat.from_u64(3).pow(each(0, 40, 2000)))
   expect scaled.to_float() == F64(ways) / F64(out_of)
 }
