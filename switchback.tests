@@ -1,5 +1,5 @@
 import big { Nat }
-import ./src/helpers { row }
+import ./src/helpers { Counted, counts_in, row }
 import ./src/model { SmallPlan, allowed_rows, can_be_clean, five_sites, is_clean, roomy_plan }
 
 fn fortnight() -> Plan {
@@ -115,18 +115,17 @@ fn expect_model_exposures(plan: Plan) {
   design = design_for(plan) else return
   for site in plan.sites {
     rows = allowed_rows(plan, site)
-    expect design.exposures(site) == List.filled_by(plan.periods, period => Exposure {
+    expected = List.filled_by(plan.periods, period => Counted {
       control: share(rows, row => is_clean(row, period, plan.lookback, :control)),
       treated: share(rows, row => is_clean(row, period, plan.lookback, :treated)),
     })
+
+    expect design.exposures(site) is some(found) and counts_in(found) == expected
   }
 }
 
-fn share(rows: [List<Treatment>], happens: fn([Treatment]) -> Bool) -> Chance {
-  Chance {
-    ways: Nat.from_u64(u64(rows.count(row => happens(row)))),
-    out_of: Nat.from_u64(u64(rows.size)),
-  }
+fn share(rows: [List<Treatment>], happens: fn([Treatment]) -> Bool) -> (Nat, Nat) {
+  (Nat.from_u64(u64(rows.count(row => happens(row)))), Nat.from_u64(u64(rows.size)))
 }
 
 test "every site's exposures are the model's" (small: SmallPlan) {

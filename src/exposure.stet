@@ -13,8 +13,17 @@ import ./schedules {
 }
 
 // Something happens in `ways` of a site's `out_of` schedules. The fraction isn't reduced, since
-// that costs far more than the counting does, so `==` compares the counts.
-pub data Chance { ways: Nat, out_of: Nat } where not out_of.is_zero()
+// that costs far more than the counting does.
+pub type Chance { ways: Nat, out_of: Nat } where not out_of.is_zero()
+
+// Sites can have the same chance out of different numbers of schedules.
+Chance is Equal {
+  fn equals(self, other: Chance) -> Bool { @ways.mul(other.out_of) == other.ways.mul(@out_of) }
+}
+
+pub fn Chance.ways(self) -> read Nat { @ways }
+
+pub fn Chance.out_of(self) -> read Nat { @out_of }
 
 pub fn Chance.is_zero(self) -> Bool { @ways.is_zero() }
 

@@ -1,3 +1,4 @@
+import ./helpers { counts_in }
 import ./model { SmallPlan, allowed_rows, is_clean }
 import ./plan { Blackout, Plan, RunLimits }
 
@@ -13,10 +14,12 @@ fn expect_model_chances(plan: Plan) {
   rows = allowed_rows(plan, "north")
   if rows.is_empty() { return }
 
-  expect exposures_of(plan) == List.filled_by(plan.periods, period => Exposure {
+  expected = List.filled_by(plan.periods, period => Exposure {
     control: chance(rows.count(row => is_clean(row, period, plan.lookback, :control)), rows.size),
     treated: chance(rows.count(row => is_clean(row, period, plan.lookback, :treated)), rows.size),
   })
+
+  expect counts_in(exposures_of(plan)) == counts_in(expected)
 }
 
 test "each chance is the share of the model's schedules" (small: SmallPlan) {

@@ -30,9 +30,9 @@ pub type Standing = included(Chances) | excluded(ExclusionReason)
 
 pub fn standing_of(exposure: Exposure) -> Standing {
   claim (result is :included(_))
-    == (exposure.control.ways.value() > 0 and exposure.treated.ways.value() > 0)
+    == (exposure.control.ways().value() > 0 and exposure.treated.ways().value() > 0)
   claim if result is :excluded(reason) {
-    reason_for(exposure.control.ways.value() > 0, exposure.treated.ways.value() > 0) == reason
+    reason_for(exposure.control.ways().value() > 0, exposure.treated.ways().value() > 0) == reason
   }
 
   claim if result is :included(chances) {
@@ -132,8 +132,8 @@ pub spec fn is_right(standing: Standing, rows: [[Treatment]], period: Int, lookb
 // Whether the float is what to_float gives for this fraction.
 spec fn is_rounded(float: F64, ways: Int, out_of: Int) -> Bool {
   any chance: Chance {
-    chance.ways.value() == ways
-      and chance.out_of.value() == out_of
+    chance.ways().value() == ways
+      and chance.out_of().value() == out_of
       and identical(float, chance.to_float())
   }
 }

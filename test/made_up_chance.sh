@@ -20,7 +20,7 @@ expect_refused() {
   echo "$report" | grep -q "error: private" || { echo "$report"; exit 1; }
 }
 
-check '_ = (chance.ways, chance.out_of)'
-expect_refused 'chance = Chance { ways: chance.out_of.shl(2000), out_of: chance.out_of }'
-expect_refused 'chance.ways = chance.out_of.shl(2000)'
-expect_refused 'chance.out_of = chance.ways'
+check '_ = (chance.ways(), chance.out_of())'
+expect_refused 'chance = Chance { ways: chance.out_of().shl(2000), out_of: chance.out_of() }'
+expect_refused 'chance.ways = chance.out_of().shl(2000)'
+expect_refused 'chance.out_of = chance.ways()'

@@ -15,7 +15,7 @@ fn main() {
 
   // With no run limits, each hour outside the blackout is a fair coin.
   west = design.exposures("west") else panic("west is in the plan")
-  ensure(west[0].control.out_of.bit_length() == hours - 24 + 1, "the count of schedules")
+  ensure(west[0].control.out_of().bit_length() == hours - 24 + 1, "the count of schedules")
   chances = [1, 2, 4000, 4010, 4025, hours - 1].map(at => "{west[at].control} {west[at].treated}")
   ensure(chances == ["0/1 0/1", "1/8 1/8", "1/4 0/1", "1/1 0/1", "1/4 0/1", "1/8 1/8"], "a chance")
 

@@ -107,7 +107,7 @@ test "in a long trial, draws are clean as often as the exact chances say" {
 
   rows = design.draw(1).values()
   exposures = design.exposures("site 0") else panic("site 0 is in the plan")
-  expect exposures[0].control.out_of.bit_length() > 128
+  expect exposures[0].control.out_of().bit_length() > 128
   for period, exposure in exposures {
     for (treatment, chance) in [
       (Treatment.control, exposure.control.to_float()),

@@ -2,7 +2,8 @@
 // run, so this model counts period by period, and calls none of the package's code.
 
 import big { Nat }
-import switchback { Blackout, Chance, Design, Exposure, Pattern, Plan, RunLimits, Treatment }
+import switchback { Blackout, Design, Pattern, Plan, RunLimits, Treatment }
+import ../src/helpers { Counted, counts_in }
 import ../src/model { SmallPlan, allowed_rows, is_allowed_step, limits_of }
 
 // The run that a partly filled schedule ends with.
@@ -57,11 +58,12 @@ fn count_clean(plan: Plan, period: Int, treatment: Treatment) -> Nat {
 // Returns how many schedules there are.
 fn expect_model_chances(plan: Plan) -> Nat {
   out_of = count_where(plan, "north", (_, _) => true)
-  expect Design.new(plan).exposures("north") == List.filled_by(plan.periods, period => Exposure {
-    control: Chance { ways: count_clean(plan, period, :control), out_of },
-    treated: Chance { ways: count_clean(plan, period, :treated), out_of },
+  expected = List.filled_by(plan.periods, period => Counted {
+    control: (count_clean(plan, period, :control), out_of),
+    treated: (count_clean(plan, period, :treated), out_of),
   })
 
+  expect Design.new(plan).exposures("north") is some(found) and counts_in(found) == expected
   out_of
 }
 
