@@ -5,6 +5,7 @@ pub module
 part src/proofs/switchback
 
 import random
+import ./src/blackouts { Blackouts }
 import ./src/calendar { Calendar }
 import ./src/clean
 import ./src/exposure
@@ -52,11 +53,13 @@ ScheduleProblem is Shown {
 // A plan that's known to allow a schedule for every site.
 pub type Design {
   pub readonly plan: Plan,
+  position_of: Map<Text, Int>,
   groups: List<Group>,
   // For each of the plan's sites, the position of its group.
   group_of: List<Int>,
 }
   claim plans.is_valid(@plan) and @group_of.size == @plan.sites.size
+  claim plans.are_positions(@position_of, @plan.sites)
   claim every at, site in @plan.sites {
     0 <= @group_of[at] < @groups.size and @groups[@group_of[at]].is_for(@plan, site)
   }
@@ -114,7 +117,7 @@ pub fn Design.new(plan: Plan) -> Design fails PlanProblem {
     groups.push(group)
   }
 
-  Design { plan, groups, group_of }
+  Design { plan, position_of: plans.site_positions(plan), groups, group_of }
 }
 
 // Sites are given by their positions in the plan.
@@ -128,6 +131,7 @@ fn sites_by_calendar(plan: Plan) -> Map<Calendar, List<Int>> {
     members.size > 0 and is_shared(calendar, plan, members)
   }
 
+  blackouts = Blackouts.new(plan)
   var sharing = Map<Calendar, List<Int>>()
   for at, site in plan.sites {
     invariant every done in 0..at {
@@ -138,7 +142,7 @@ fn sites_by_calendar(plan: Plan) -> Map<Calendar, List<Int>> {
       members.size > 0 and is_shared(calendar, plan, members)
     }
 
-    sharing.get_or_insert(Calendar.new(plan, site), []).push(at)
+    sharing.get_or_insert(Calendar.new(plan, blackouts, site), []).push(at)
   }
 
   sharing
@@ -182,14 +186,16 @@ pub fn Design.draw(self, seed: i128) -> Schedule {
 pub fn Design.check(self, schedule: Schedule) fails ScheduleProblem {
   claim succeeds == is_allowed(@plan, schedule)
 
+  blackouts = Blackouts.new(@plan)
   for site in @plan.sites {
     treatments = schedule.get(site) else fail :missing_site(site)
-    if rules.find_breach(@plan, site, treatments) is some(breach) { fail :breach(site, breach) }
+    if rules.find_breach(@plan, blackouts, site, treatments) is some(breach) {
+      fail :breach(site, breach)
+    }
   }
 
-  known = Set.of(@plan.sites)
   for site, _ in schedule {
-    if not known.has(site) { fail :unknown_site(site) }
+    if not @position_of.has(site) { fail :unknown_site(site) }
   }
 }
 
@@ -214,8 +220,8 @@ pub fn Design.exposures(self, site: Str) -> List<Exposure>? {
     }
   }
 
-  if not @plan.sites.has(site) { return none }
-  exposure.by_period(Schedules.new(Calendar.new(@plan, site)), @plan.lookback)
+  at = try @position_of.get(site)
+  exposure.by_period(Schedules.new(@groups[@group_of[at]].calendar), @plan.lookback)
 }
 
 // Lists the periods that no estimate covers, since they could never be clean under both treatments.

@@ -3,6 +3,7 @@
 
 part proofs/calendar
 
+import ./blackouts { Blackouts }
 import ./plan { Blackout, BlackoutKind, Pattern, Plan, RunLimits, Treatment, is_valid }
 import ./rows { all_rows }
 import ./rules { allowed_rows, is_run, keeps_rules }
@@ -29,17 +30,29 @@ pub fn Lengths.longer_than(self, periods: Int) -> Lengths {
   Lengths { ..self, shortest: max(@shortest, periods + 1) }
 }
 
-pub fn Calendar.new(plan: Plan, site: Str) -> Calendar {
-  proved require is_valid(plan)
+pub fn Calendar.new(plan: Plan, blackouts: Blackouts, site: Str) -> Calendar {
+  proved require is_valid(plan), blackouts.are_of(plan)
   claim result.is_for(plan, site)
   claim result.rows() == allowed_rows(plan, site) by { has_the_allowed_rows(result, plan, site) }
 
   var is_treatable = List.filled(plan.periods, true), is_frozen = List.filled(plan.periods, false)
-  for blackout in plan.blackouts {
-    if not blackout.applies_to(site) { continue }
+  applying = blackouts.at(site)
+  for done, blackout in applying {
+    invariant is_treatable.size == plan.periods and is_frozen.size == plan.periods
+    invariant every period in 0..plan.periods {
+      is_treatable[period] != is_covered(applying[..done], site, :no_treatment, period)
+        and is_frozen[period] == is_covered(applying[..done], site, :no_switching, period)
+    }
+
     match blackout.kind {
       :no_treatment => is_treatable[blackout.first..blackout.last + 1].fill(false)
       :no_switching => is_frozen[blackout.first..blackout.last + 1].fill(true)
+    }
+  }
+
+  prove every period in 0..plan.periods {
+    every kind: BlackoutKind {
+      is_covered(applying, site, kind, period) == is_covered(plan.blackouts, site, kind, period)
     }
   }
 

@@ -1,6 +1,6 @@
 // Sorts the user's outcomes by site and period.
 
-import ./plan { Plan, is_valid }
+import ./plan { Plan, is_valid, site_positions }
 import ./weighting { EstimateProblem }
 
 // What was measured at a site in one period.
@@ -12,17 +12,7 @@ pub fn by_site_and_period(plan: Plan, outcomes: [Outcome]) -> List<List<F64?>>
   claim succeeds == fit_plan(outcomes, plan)
   claim if succeeds { is_table_of(result, outcomes, plan) }
 
-  var positions = Map<Text, Int>()
-  for at, site in plan.sites {
-    invariant every name, position in positions {
-      0 <= position < at and plan.sites[position] == name
-    }
-
-    invariant every done in 0..at { positions.get(plan.sites[done]) == done }
-
-    positions[site] = at
-  }
-
+  positions = site_positions(plan)
   var observed = List.filled(plan.sites.size, List<F64?>.filled(plan.periods, none))
   for done, outcome in outcomes {
     invariant fit_plan(outcomes[..done], plan) and is_table_of(observed, outcomes[..done], plan)

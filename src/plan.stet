@@ -21,7 +21,7 @@ pub type BlackoutKind = no_treatment | no_switching
 // Covers the periods from first to last, including both. With no site, it covers every site.
 pub data Blackout { first: Int, last: Int, site: Text? = none, kind: BlackoutKind = :no_treatment }
 
-pub fn Blackout.applies_to(self, site: Str) -> Bool {
+pub spec fn Blackout.applies_to(self, site: Str) -> Bool {
   if @site is some(name) { name == site } else { true }
 }
 
@@ -100,6 +100,26 @@ pub fn validate(plan: Plan) fails PlanProblem {
     if not (0 <= blackout.first <= blackout.last < plan.periods) { fail :bad_blackout_periods(at) }
     if blackout.site is some(site) and not sites.has(site) { fail :unknown_blackout_site(at) }
   }
+}
+
+// Returns each site's position in the plan.
+pub fn site_positions(plan: Plan) -> Map<Text, Int> {
+  proved require is_valid(plan)
+  claim are_positions(result, plan.sites)
+
+  var positions = Map<Text, Int>()
+  for at, site in plan.sites {
+    invariant are_positions(positions, plan.sites[..at])
+
+    positions[site] = at
+  }
+
+  positions
+}
+
+pub spec fn are_positions(positions: Map<Text, Int>, sites: [Text]) -> Bool {
+  (every site, at in positions { 0 <= at < sites.size and sites[at] == site })
+    and every at, site in sites { positions.get(site) == at }
 }
 
 // Whether the plan makes sense. It may still leave a site with no schedule.

@@ -1,6 +1,7 @@
 // Decides whether one site's treatments keep the plan's rules. It reads the plan as the user wrote
 // it, and not the calendar that schedules are counted and drawn from, so it can judge those draws.
 
+import ./blackouts { Blackouts }
 import ./plan { Blackout, Plan, Treatment }
 import ./rows { all_rows }
 
@@ -18,21 +19,26 @@ Breach is Shown {
   }
 }
 
-pub fn find_breach(plan: Plan, site: Str, treatments: [Treatment]) -> Breach? {
+pub fn find_breach(
+  plan: Plan,
+  blackouts: Blackouts,
+  site: Str,
+  treatments: [Treatment],
+) -> Breach? {
+  proved require blackouts.are_of(plan)
   claim (result is none) == keeps_rules(plan, site, treatments)
 
   if treatments.size != plan.periods { return :wrong_length }
-  if find_broken_blackout(plan.blackouts, site, treatments) is some(at) { return :blackout(at) }
+  if find_broken_blackout(blackouts.at(site), treatments) is some(at) { return :blackout(at) }
   if plan.pattern == :staggered and find_revert(treatments) is some(at) { return :reverted(at) }
   if find_bad_run(plan, treatments) is some(at) { return :run_limit(at) }
   none
 }
 
-fn find_broken_blackout(blackouts: [Blackout], site: Str, treatments: [Treatment]) -> Int? {
-  claim (result is none) == keeps_blackouts(blackouts, site, treatments)
+fn find_broken_blackout(blackouts: [Blackout], treatments: [Treatment]) -> Int? {
+  claim (result is none) == every blackout in blackouts { keeps_blackout(blackout, treatments) }
 
   for blackout in blackouts {
-    if not blackout.applies_to(site) { continue }
     if find_forbidden_period(blackout, treatments) is some(period) { return period }
   }
 

@@ -1,4 +1,5 @@
 import random
+import ./blackouts { Blackouts }
 import ./model { SmallPlan, allowed_rows }
 import ./plan { Blackout, Plan, RunLimits }
 
@@ -6,7 +7,9 @@ fn open_plan(periods: Int) -> Plan {
   Plan { sites: ["north"], periods, pattern: :back_and_forth, lookback: 0 }
 }
 
-fn schedules_of(plan: Plan) -> Schedules { Schedules.new(Calendar.new(plan, "north")) }
+fn schedules_of(plan: Plan) -> Schedules {
+  Schedules.new(Calendar.new(plan, Blackouts.new(plan), "north"))
+}
 
 test "the count is the model's" (small: SmallPlan) {
   plan = small.plan()

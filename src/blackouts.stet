@@ -1,0 +1,39 @@
+// Finds a site's blackouts without going through those of all the other sites.
+
+import ./plan { Blackout, Plan }
+
+// The blackouts that cover every site are under none.
+pub type Blackouts { by_site: Map<Text?, List<Blackout>> }
+
+pub fn Blackouts.new(plan: Plan) -> Blackouts {
+  claim result.are_of(plan)
+
+  Blackouts { by_site: plan.blackouts.group_by(blackout => blackout.site) }
+}
+
+// Returns the blackouts that cover every site, and then this site's own.
+pub fn Blackouts.at(self, site: Str) -> List<Blackout> {
+  claim every plan: Plan {
+    if @are_of(plan) {
+      (every blackout in result { blackout.applies_to(site) and plan.blackouts.has(blackout) })
+        and every blackout in plan.blackouts {
+          if blackout.applies_to(site) { result.has(blackout) }
+        }
+    }
+  }
+
+  var found = List<Blackout>()
+  if @by_site.get(none) is some(shared) { found.extend(shared) }
+  if @by_site.get(some(copy site)) is some(own) { found.extend(own) }
+  found
+}
+
+// Whether each of the plan's blackouts is under the site that it names, and there are no others.
+pub spec fn Blackouts.are_of(self, plan: Plan) -> Bool {
+  (every blackout in plan.blackouts {
+    @by_site.get(blackout.site) is some(group) and group.has(blackout)
+  })
+    and every site, group in @by_site {
+      every blackout in group { blackout.site == site and plan.blackouts.has(blackout) }
+    }
+}
