@@ -38,7 +38,6 @@ pub fn Calendar.new(plan: Plan, blackouts: Blackouts, site: Str) -> Calendar {
   var is_treatable = List.filled(plan.periods, true), is_frozen = List.filled(plan.periods, false)
   applying = blackouts.at(site)
   for done, blackout in applying {
-    invariant is_treatable.size == plan.periods and is_frozen.size == plan.periods
     invariant every period in 0..plan.periods {
       is_treatable[period] != is_covered(applying[..done], site, :no_treatment, period)
         and is_frozen[period] == is_covered(applying[..done], site, :no_switching, period)

@@ -108,12 +108,7 @@ pub fn site_positions(plan: Plan) -> Map<Text, Int> {
   claim are_positions(result, plan.sites)
 
   var positions = Map<Text, Int>()
-  for at, site in plan.sites {
-    invariant are_positions(positions, plan.sites[..at])
-
-    positions[site] = at
-  }
-
+  for at, site in plan.sites { positions[site] = at }
   positions
 }
 
