@@ -73,6 +73,18 @@ test "a seed keeps its schedule" {
     == [row("...###....####"), row(".......####..."), row("..###...##..##")]
 }
 
+test "a large seed keeps its schedule, even if the ranks take several words" {
+  seed = Int.max_value() - 2027
+  plan = Plan { sites: ["north", "south"], periods: 80, pattern: :back_and_forth, lookback: 1 }
+  expect Design.new(plan).draw(seed).values() == [
+    row("#..####.###.###.#####.##.....#...#....#....##.####.#.####..#.#####....##.##..#.#"),
+    row(".#..#.#..##.#.#...#.#...##..#....#.......###.#..#.#..####...#.#.###.##..####..#."),
+  ]
+
+  staggered = Design.new(Plan { ..plan, pattern: :staggered }).draw(seed)
+  expect staggered["north"].find(:treated) == 0 and staggered["south"].find(:treated) == 69
+}
+
 test "a schedule that was edited is checked against the plan" {
   design = Design.new(fortnight())
   var schedule = design.draw(1)
