@@ -5,7 +5,7 @@ import ./standing { Exclusion, Standing }
 
 pub data Estimate {
   // The weighted mean of the clean treated outcomes, less that of the clean control ones (Hájek's
-  // estimator). The outcomes' usual level cancels out, at the cost of some bias in a small trial.
+  // estimator). A level that all sites share cancels out, at the cost of bias if there are few.
   effect: F64,
   // The same, but each weighted sum is divided by included_periods (Horvitz and Thompson's
   // estimator). It's right on average over all draws, but noisy if outcomes are far from 0.
