@@ -21,7 +21,7 @@ pub type BlackoutKind = no_treatment | no_switching
 // Covers the periods from first to last, including both. With no site, it covers every site.
 pub data Blackout { first: Int, last: Int, site: Text? = none, kind: BlackoutKind = :no_treatment }
 
-pub spec fn Blackout.applies_to(self, site: Str) -> Bool {
+pub fn Blackout.applies_to(self, site: Str) -> Bool {
   if @site is some(name) { name == site } else { true }
 }
 

@@ -1,5 +1,6 @@
 // Decides whether one site's treatments keep the plan's rules. It reads the plan as the user wrote
 // it, and not the calendar that schedules are counted and drawn from, so it can judge those draws.
+// The two only share the lookup of a site's blackouts, which is proved.
 
 import ./blackouts { Blackouts }
 import ./plan { Blackout, Plan, Treatment }
