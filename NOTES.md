@@ -1,16 +1,7 @@
 # Notes
 
 ## Open questions about the spec
-Each has an answer for now, which the owner may want to change.
-
-- **Should the estimate adjust for trends and for sites' levels?** It only weights outcomes, as the spec says. In a staggered trial where outcomes rise by 100 and the true effect is -20, `effect` averages +20 at one site, -4 at three and -15 at ten. Two back-and-forth sites at levels of 300 and 900 give it a standard deviation of 71 over 56 periods. The alternatives are to fit levels and trends, or to give a standard error, so that the noise shows.
-- **Should a design that will almost never give an estimate be refused?** It's accepted, and a period is included however small its chance. With no run limits and a lookback of 12, two sites over 336 periods have nothing to compare in 999 draws of 1,000, which the user may only learn after the trial. The alternative is a least chance for a period to be included.
-- **What does a blackout forbid?** By default, the new treatment: the site stays on control. It could also mean a change freeze, so a blackout of the kind `:no_switching` forbids that instead. A staggered site can't revert, so the default kind keeps it on control until its last blackout is over, and excludes every period up to then.
-- **How likely is each schedule?** Every schedule that keeps a site's rules is equally likely, and each site is drawn on its own. So staggered starts don't come in waves of a fixed size, and two sites may start together.
-- **Must a staggered site start?** No. Starting at once and never starting are both schedules, unless a blackout or a run limit rules them out.
-- **Do the run limits cover the first and last runs, and blackouts?** Yes, they cover every run. A blackout that's longer than the longest control run makes the plan impossible, and it's refused. So is a trial of 30 days in runs of exactly 7.
-- **What came before the first period?** It's unknown, so a period whose lookback reaches back before the trial is never clean.
-- **What does "could never receive both treatments" mean?** That the period has no chance of being *clean* under one of them, since its outcome could then never be weighted.
+None.
 
 ## Rules that must always hold
 1. No schedule breaks a blackout.
@@ -20,12 +11,36 @@ Each has an answer for now, which the owner may want to change.
 5. An exposure chance is exactly the share of draws in which that period is clean under that treatment.
 6. A period that could never be clean under both treatments is listed, and never affects my estimate.
 7. Each clean outcome is weighted by one over its chance, and a missing one is never guessed.
+8. If the treatment does nothing, then of the trials that get an analysis, at most a share x get a p-value of x or less, for any x. With redraws, that's on average over seeds.
+9. An unclean period's outcome never moves the adjusted effect, and an excluded period's moves nothing.
+10. Adding a constant to all of one site's outcomes, or to all that share a period's level, changes the analysis only by rounding.
 
 ## Other rules that a user would notice
+### Plans and draws
+- Every schedule that keeps a site's rules is equally likely, and each site is drawn on its own. So staggered starts don't come in waves of a fixed size, and two sites may start together.
+- A staggered site needn't start. Starting at once and never starting are both schedules, unless a blackout or a run limit rules them out.
+- A blackout keeps a site on control, unless its kind is `:no_switching`, which is a change freeze. A staggered site can't revert, so the default kind keeps it on control until its last blackout is over, and excludes every period up to then.
+- Run limits cover every run, even the first, the last and one that spans a blackout. A blackout that's longer than the longest control run makes the plan impossible, and it's refused. So is a trial of 30 days in runs of exactly 7.
+- A design that will almost never give an estimate is accepted, and a period is included however small its chance.
+- Counts are exact however long the trial is, at the cost that README.md gives. An absurd number of periods isn't refused, and runs out of memory.
 - A blackout that reaches outside the trial or names an unknown site is refused, and so is a site that's listed twice. Site names are compared exactly.
 - Sites are on control before the trial, as far as switching goes, so a `:no_switching` blackout that covers period 0 keeps them there.
 - A site's draw depends on its position in the plan, so reordering the sites changes what a seed gives.
 - Only a seed's low 64 bits count, so seeds that differ by a multiple of 2^64 give the same schedule.
-- An outcome for an unknown site or period, or a second one for the same period, is refused even if the estimate wouldn't use it. An unused outcome may be NaN.
+
+### Clean periods and the estimate
+- What came before the first period is unknown, so a period whose lookback reaches back before the trial is never clean.
+- A period "could never receive both treatments" if it has no chance of being *clean* under one of them, since its outcome could then never be weighted.
+- The estimate only weights outcomes. Allowing for trends and for sites' levels is the analysis's job.
+- An outcome for an unknown site or period, or a second one for the same period, is refused even if it wouldn't be used. An unused outcome may be NaN.
 - Every included period of every site counts equally in the effect, whatever the site's size.
 - If no included period was clean under one of the treatments, `estimate` fails with `:one_sided`, which holds what `unbiased_effect` would have been.
+
+### The analysis
+- The adjusted effect is the least-squares fit of "outcome = the site's level + the period's level + the effect, if treated" to the included, clean periods, each weighted by one over its chance. All sites share the periods' levels, and so do periods whose numbers differ by a multiple of the cycle.
+- A schedule is inseparable if that fit leaves the effect undetermined. The levels needn't be determined.
+- If the design allows no more whole-trial schedules than the redraws, each is compared once. Otherwise the real one and that many independent draws are, with repeats kept. Inseparable ones are left out.
+- The p-value is the share of compared schedules whose own adjusted effect is at least as far from 0 as the real one's. Those that differ only by rounding are ties, and count.
+- An effect E is tested by taking from each outcome E times the share of that period and its lookback that was really treated. The interval is the smallest that holds every E whose p-value is then strictly above 1 minus the confidence. Either end may be infinite.
+- Every included period needs a finite outcome, clean or not.
+- A cycle or redraws below 1, a confidence outside 1 to 99, an inseparable real schedule and numbers too large to work with are refused. A bad schedule, a bad or missing outcome and a wholly excluded trial get the estimate's failures.
