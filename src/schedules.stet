@@ -60,7 +60,7 @@ pub fn Schedules.draw(self, edit rng: Rng) -> List<Treatment> {
 }
 
 // Each rank from 0 to count() - 1 gives a different schedule.
-fn Schedules.with_rank(self, rank: Nat) -> List<Treatment> {
+pub fn Schedules.with_rank(self, rank: Nat) -> List<Treatment> {
   proved require rank.value() < @calendar.rows().size
   claim result.size == @calendar.periods and @calendar.allows(0, result)
 
