@@ -35,7 +35,7 @@ EstimateProblem is Shown {
     match self {
       :unknown_period(site, period) => "the plan has no period {period} at {site}"
       :repeated_outcome(site, period) => "period {period} at {site} has two outcomes"
-      :missing_outcome(site, period) => "period {period} at {site} is clean, but has no outcome"
+      :missing_outcome(site, period) => "period {period} at {site} is included, but has no outcome"
       :not_finite(site, period) => "the outcome of period {period} at {site} isn't finite"
       :all_excluded => "no period could ever be clean under both treatments"
       :one_sided(_) => "this schedule doesn't have clean periods to compare for both treatments"

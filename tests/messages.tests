@@ -40,6 +40,6 @@ fn estimate_text(problem: EstimateProblem) -> Text { "{problem}" }
 test estimate_text {
   :unknown_period("north", 3)   => "the plan has no period 3 at north"
   :repeated_outcome("north", 3) => "period 3 at north has two outcomes"
-  :missing_outcome("north", 3)  => "period 3 at north is clean, but has no outcome"
+  :missing_outcome("north", 3)  => "period 3 at north is included, but has no outcome"
   :not_finite("north", 3)       => "the outcome of period 3 at north isn't finite"
 }

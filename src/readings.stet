@@ -1,0 +1,87 @@
+// Gathers what an analysis reads of the included periods, and picks out those that a schedule uses.
+
+import ./clean
+import ./levels { Cell }
+import ./plan { Treatment }
+import ./standing { Chances, Standing }
+import ./weighting { EstimateProblem }
+
+// One included period, at the site with this position in the plan.
+pub data Reading {
+  site: Int,
+  period: Int,
+  chances: Chances,
+  outcome: F64,
+  // The share of the period and its lookback that was really treated.
+  share: F64,
+}
+
+// Every included period needs an outcome, clean or not, since another schedule may use it.
+pub fn at_site(
+  name: Str,
+  site: Int,
+  standings: [Standing],
+  shares: [F64],
+  outcomes: [F64?],
+) -> List<Reading> fails EstimateProblem {
+  require shares.size == standings.size, outcomes.size == standings.size
+
+  var readings = List<Reading>()
+  for period, standing in standings {
+    :included(chances) = standing else continue
+    outcome = outcomes[period] else fail :missing_outcome(name, period)
+    if not outcome.is_finite() { fail :not_finite(name, period) }
+    readings.push(Reading { site, period, chances, outcome, share: shares[period] })
+  }
+
+  readings
+}
+
+// Returns the share of each period and its lookback that's treated in the trial.
+pub fn treated_shares(treatments: [Treatment], lookback: Int) -> List<F64> {
+  require lookback >= 0
+
+  var shares = List<F64>(), treated = 0
+  for period, treatment in treatments {
+    if treatment == :treated { treated += 1 }
+    if period > lookback and treatments[period - lookback - 1] == :treated { treated -= 1 }
+    shares.push(F64(treated) / (F64(lookback) + 1.0))
+  }
+
+  shares
+}
+
+// The included periods that are clean in one schedule. Each list has an item for each of them.
+pub data Used {
+  cells: List<Cell> = [],
+  treatments: List<Treatment> = [],
+  outcomes: List<F64> = [],
+  shares: List<F64> = [],
+}
+
+// `rows` has each site's treatments, which needn't be the real ones.
+pub fn used_by(rows: [List<Treatment>], readings: [Reading], lookback: Int, cycle: Int) -> Used {
+  require lookback >= 0, cycle >= 1
+
+  marks = rows.map(row => clean.mark(row, lookback))
+  var used = Used {}
+  for reading in readings {
+    treatment = marks[reading.site][reading.period] else continue
+    chance = match treatment {
+      :control => reading.chances.control
+      :treated => reading.chances.treated
+    }
+
+    used.cells.push(Cell {
+      site: reading.site,
+      level: reading.period % cycle,
+      weight: 1.0 / chance,
+    })
+
+    used.treatments.push(treatment)
+    used.outcomes.push(reading.outcome)
+    used.shares.push(reading.share)
+  }
+
+  used
+}
