@@ -5,16 +5,20 @@ pub module
 part src/proofs/switchback
 
 import random
+import ./src/analysis
 import ./src/blackouts { Blackouts }
 import ./src/calendar { Calendar }
 import ./src/clean
+import ./src/comparison
 import ./src/exposure
 import ./src/outcomes as observations
 import ./src/plan as plans
+import ./src/readings { Reading }
 import ./src/rows { each_row_is_listed_once }
 import ./src/rules
 import ./src/schedules { Schedules }
 import ./src/standing as standings { Standing }
+import ./src/trials { Trials }
 import ./src/weighting { Totals }
 
 pub type Sample = weighting.Sample
@@ -34,6 +38,9 @@ pub type ExclusionReason = standings.ExclusionReason
 pub type Outcome = observations.Outcome
 pub type Estimate = weighting.Estimate
 pub type EstimateProblem = weighting.EstimateProblem
+pub type Analysis = analysis.Analysis
+pub type AnalysisProblem = analysis.AnalysisProblem
+pub type Interval = comparison.Interval
 
 // Each site's treatment in each period.
 pub type Schedule = Map<Text, List<Treatment>>
@@ -70,7 +77,7 @@ pub type Design {
 
 // The sites that have one calendar, by their positions in the plan. Exact counts take memory in
 // proportion to the square of the periods, so they aren't kept. A call that needs them works them
-// out for one group at a time.
+// out for one group at a time, except that an analysis needs them all at once.
 type Group { calendar: Calendar, members: List<Int>, standings: List<Standing> }
 
 pub fn Design.new(plan: Plan) -> Design fails PlanProblem {
@@ -288,6 +295,36 @@ pub fn Design.estimate(self, schedule: Schedule, outcomes: [Outcome]) -> Estimat
   }
 
   totals.estimate(@excluded())
+}
+
+// Estimates the effect after allowing for each site's level and each period's, and says how sure
+// that is. Every included period needs an outcome, clean or not. Periods whose numbers differ by a
+// multiple of the cycle share a level, and the confidence is in percent. The same input gives the
+// same answer, and the seed may be the one that drew the schedule.
+pub fn Design.analyze(
+  self,
+  schedule: Schedule,
+  outcomes: [Outcome],
+  seed: i128,
+  cycle: Int? = none,
+  redraws: Int = 999,
+  confidence: Int = 95,
+) -> Analysis fails ScheduleProblem | EstimateProblem | AnalysisProblem {
+  options = analysis.Options.new(cycle, redraws, confidence)
+  @check(schedule)
+  observed = observations.by_site_and_period(@plan, outcomes)
+  real = @plan.sites.map(site => schedule.get(site) else panic("a checked schedule has every site"))
+
+  var included = List<Reading>()
+  for at, site in @plan.sites {
+    shares = readings.treated_shares(real[at], @plan.lookback)
+    included.append(
+      readings.at_site(site, at, @groups[@group_of[at]].standings, shares, observed[at])
+    )
+  }
+
+  trials = Trials.new(@groups.map(group => group.calendar), @group_of)
+  analysis.analyze(@plan, trials, real, included, seed, options, @excluded())
 }
 
 // Whether an excluded or unclean period has an outcome, and what it is, can't move the estimate or

@@ -1,6 +1,8 @@
 // What a user reads has to name the right site, period and treatment.
 
-import switchback { Breach, EstimateProblem, Exclusion, PlanProblem, ScheduleProblem }
+import switchback {
+  AnalysisProblem, Breach, EstimateProblem, Exclusion, PlanProblem, ScheduleProblem,
+}
 
 fn exclusion_text(exclusion: Exclusion) -> Text { "{exclusion}" }
 
@@ -42,4 +44,14 @@ test estimate_text {
   :repeated_outcome("north", 3) => "period 3 at north has two outcomes"
   :missing_outcome("north", 3)  => "period 3 at north is included, but has no outcome"
   :not_finite("north", 3)       => "the outcome of period 3 at north isn't finite"
+}
+
+fn analysis_text(problem: AnalysisProblem) -> Text { "{problem}" }
+
+test analysis_text {
+  :bad_cycle        => "the cycle has to be at least 1"
+  :bad_redraws      => "there has to be at least one redraw"
+  :bad_confidence   => "the confidence has to be from 1 to 99 percent"
+  :too_many_redraws => "there are more schedules to compare than a list can hold"
+  :inseparable      => "this schedule can't tell the effect from the sites' and periods' levels"
 }
