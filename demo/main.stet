@@ -54,9 +54,18 @@ fn run_trial(pattern: Pattern) {
   chance = exposures[20].treated
   Console.print("  The airport's period 20 is clean and treated with chance {chance}.")
 
-  estimate = design.estimate(schedule, simulate_waits(schedule))
+  waits = simulate_waits(schedule)
+  estimate = design.estimate(schedule, waits)
   Console.print(
     "  Effect: {estimate.effect.to_fixed(1)} s, over {estimate.included_periods} periods."
+  )
+
+  // A day has four periods.
+  analysis = design.analyze(schedule, waits, seed: 8, cycle: 4)
+  interval = "{analysis.interval.low.to_fixed(1)} to {analysis.interval.high.to_fixed(1)}"
+  Console.print("  Adjusted effect: {analysis.adjusted_effect.to_fixed(1)} s (95%: {interval}).")
+  Console.print(
+    "  The p-value is {analysis.p_value.to_fixed(3)}, among {analysis.compared_schedules} schedules."
   )
 
   for site in design.plan.sites {

@@ -11,3 +11,10 @@ test "the demo lists the airport's blackout as excluded" {
   with Console = edit stdout { run_trial(:back_and_forth) }
   expect stdout.out.contains("Excluded at airport: [0, 8, 9, 10, 11, 12]\n")
 }
+
+test "the demo says how sure it is of the effect" {
+  var stdout = FakeStdout.new()
+  with Console = edit stdout { run_trial(:staggered) }
+  expect stdout.out.contains("Adjusted effect: -20.1 s (95%: -21.9 to -17.7).\n")
+  expect stdout.out.contains("The p-value is 0.002, among 1000 schedules.\n")
+}
