@@ -61,6 +61,7 @@ fn times_for(site_count: Int) -> Map<Text, F64> {
   _ = timed(edit times, "exposures", () => plan.sites.count(site => design.exposures(site) is none))
   _ = timed(edit times, "excluded", () => design.excluded())
   _ = timed(edit times, "estimate", () => design.estimate(schedule, outcomes))
+  _ = timed(edit times, "analyze", () => design.analyze(schedule, outcomes, seed: 1, redraws: 3))
   times
 }
 

@@ -37,6 +37,12 @@ fn main() {
   ensure(estimate.excluded.size == 3 * 2 + 24 + 2, "the list of exclusions")
   ensure(estimate.included_periods == 3 * hours - estimate.excluded.size, "included_periods")
   ensure((estimate.effect + 20.0).abs() < 1e-9, "the effect")
+
+  // The default of 999 redraws would only take longer.
+  analysis = design.analyze(schedule, outcomes, seed: 1, cycle: 24, redraws: 99)
+  ensure((analysis.adjusted_effect + 20.0).abs() < 1e-9, "the adjusted effect")
+  ensure(analysis.compared_schedules == 100 and analysis.p_value == 0.01, "the p-value")
+  ensure(analysis.excluded == estimate.excluded, "the analysis's exclusions")
 }
 
 fn ensure(is_right: Bool, what: Str) {
