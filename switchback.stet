@@ -310,21 +310,53 @@ pub fn Design.analyze(
   redraws: Int = 999,
   confidence: Int = 95,
 ) -> Analysis fails ScheduleProblem | EstimateProblem | AnalysisProblem {
+  claim if succeeds {
+    (cycle else 1) >= 1 and redraws >= 1 and 1 <= confidence <= 99
+  }
+
+  claim if succeeds {
+    is_allowed(@plan, schedule)
+      and observations.fit_plan(outcomes, @plan)
+      and every site in @plan.sites { has_included_outcomes(@plan, site, outcomes) }
+  }
+
+  claim if succeeds { lists_exclusions(result.excluded, @plan, @plan.sites) }
+
   options = analysis.Options.new(cycle, redraws, confidence)
   @check(schedule)
-  observed = observations.by_site_and_period(@plan, outcomes)
   real = @plan.sites.map(site => schedule.get(site) else panic("a checked schedule has every site"))
+  prove identical(real, rows_of(@plan, schedule))
+  included = @read_included(real, outcomes)
+  trials = Trials.new(@groups.map(group => group.calendar), @group_of)
+  analysis.analyze(@plan, trials, real, included, seed, options, @excluded())
+}
 
+// `real` has each site's treatments, in the plan's order.
+fn Design.read_included(self, real: [List<Treatment>], outcomes: [Outcome]) -> List<Reading>
+    fails EstimateProblem {
+  require real.size == @plan.sites.size, every row in real { row.size == @plan.periods }
+  claim succeeds
+    == (observations.fit_plan(outcomes, @plan)
+      and every site in @plan.sites { has_included_outcomes(@plan, site, outcomes) })
+  claim if succeeds {
+    identical(result, @readings_of(real, outcomes, @plan.sites.size))
+  }
+
+  observed = observations.by_site_and_period(@plan, outcomes)
   var included = List<Reading>()
   for at, site in @plan.sites {
+    invariant every done in @plan.sites[..at] { has_included_outcomes(@plan, done, outcomes) }
+    invariant identical(included, @readings_of(real, outcomes, at))
+
+    prove identical(observed[at], values_at(@plan, site, outcomes))
+    proof standings_include(self, at)
     shares = readings.treated_shares(real[at], @plan.lookback)
     included.append(
       readings.at_site(site, at, @groups[@group_of[at]].standings, shares, observed[at])
     )
   }
 
-  trials = Trials.new(@groups.map(group => group.calendar), @group_of)
-  analysis.analyze(@plan, trials, real, included, seed, options, @excluded())
+  included
 }
 
 // Whether an excluded or unclean period has an outcome, and what it is, can't move the estimate or
@@ -345,6 +377,41 @@ pub proof fn unused_outcomes_change_nothing(
 
   same_samples(design, :control, schedule, one, other, design.plan.sites.size)
   same_samples(design, :treated, schedule, one, other, design.plan.sites.size)
+}
+
+// Whether an excluded period has an outcome, and what it is, can't change an analysis.
+pub proof fn excluded_outcomes_change_no_analysis(
+  design: Design,
+  schedule: Schedule,
+  one: [Outcome],
+  other: [Outcome],
+  seed: i128,
+  cycle: Int?,
+  redraws: Int,
+  confidence: Int,
+) {
+  require observations.fit_plan(one, design.plan), observations.fit_plan(other, design.plan)
+  require agree_where_included(design.plan, one, other)
+  claim if design.analyze(schedule, one, seed, cycle, redraws, confidence) returns first {
+    if design.analyze(schedule, other, seed, cycle, redraws, confidence) returns second {
+      identical(first, second)
+    }
+  }
+
+  same_readings(design, rows_of(design.plan, schedule), one, other, design.plan.sites.size)
+}
+
+pub spec fn agree_where_included(plan: Plan, one: [Outcome], other: [Outcome]) -> Bool {
+  every site in plan.sites {
+    every period in 0..plan.periods {
+      if reason_to_exclude(plan, site, period) is none {
+        identical(
+          observations.value_at(one, site, period),
+          observations.value_at(other, site, period),
+        )
+      }
+    }
+  }
 }
 
 pub spec fn agree_where_needed(
@@ -423,6 +490,35 @@ pub spec fn has_needed_outcomes(
       observations.value_at(outcomes, site, period) is some(value) and value.is_finite()
     }
   }
+}
+
+pub spec fn has_included_outcomes(plan: Plan, site: Str, outcomes: [Outcome]) -> Bool {
+  every period in 0..plan.periods {
+    if reason_to_exclude(plan, site, period) is none {
+      observations.value_at(outcomes, site, period) is some(value) and value.is_finite()
+    }
+  }
+}
+
+// What an analysis reads at the plan's first few sites.
+spec fn Design.readings_of(
+  self,
+  real: [List<Treatment>],
+  outcomes: [Outcome],
+  sites: Int,
+) -> [Reading] {
+  if not (1 <= sites <= @plan.sites.size) { return [] }
+
+  @readings_of(real, outcomes, sites - 1) + readings.readings_of(
+    sites - 1,
+    @standings_at(sites - 1),
+    readings.shares_of(real.get(sites - 1) else [], @plan.lookback),
+    values_at(@plan, @plan.sites[sites - 1], outcomes),
+  )
+}
+
+spec fn rows_of(plan: Plan, schedule: Schedule) -> [List<Treatment>] {
+  plan.sites.map(site => schedule.get(site) else [])
 }
 
 // The outcomes that are used for this treatment at the plan's first few sites, with their chances.

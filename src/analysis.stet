@@ -43,6 +43,8 @@ pub type Options { cycle: Int?, redraws: Int, confidence: Int }
   where (cycle else 1) >= 1 and redraws >= 1 and 1 <= confidence <= 99
 
 pub fn Options.new(cycle: Int?, redraws: Int, confidence: Int) -> Options fails AnalysisProblem {
+  claim succeeds == ((cycle else 1) >= 1 and redraws >= 1 and 1 <= confidence <= 99)
+
   if cycle is some(periods) and periods < 1 { fail :bad_cycle }
   if redraws < 1 { fail :bad_redraws }
   if not (1 <= confidence <= 99) { fail :bad_confidence }
@@ -63,6 +65,8 @@ pub fn analyze(
   options: Options,
   take excluded: List<Exclusion>,
 ) -> Analysis fails EstimateProblem | AnalysisProblem {
+  claim if succeeds { result.excluded == excluded }
+
   if readings.is_empty() { fail :all_excluded }
 
   cycle = min(options.cycle else plan.periods, plan.periods)

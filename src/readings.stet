@@ -25,9 +25,18 @@ pub fn at_site(
   outcomes: [F64?],
 ) -> List<Reading> fails EstimateProblem {
   require shares.size == standings.size, outcomes.size == standings.size
+  claim succeeds == every period, standing in standings {
+    if standing is :included(_) { outcomes[period] is some(outcome) and outcome.is_finite() }
+  }
+
+  claim if succeeds {
+    identical(result, readings_of(site, standings, shares, outcomes))
+  }
 
   var readings = List<Reading>()
   for period, standing in standings {
+    invariant identical(readings, readings_of(site, standings[..period], shares, outcomes))
+
     :included(chances) = standing else continue
     outcome = outcomes[period] else fail :missing_outcome(name, period)
     if not outcome.is_finite() { fail :not_finite(name, period) }
@@ -40,9 +49,14 @@ pub fn at_site(
 // Returns the share of each period and its lookback that's treated in the trial.
 pub fn treated_shares(treatments: [Treatment], lookback: Int) -> List<F64> {
   require lookback >= 0
+  claim identical(result, shares_of(treatments, lookback))
 
   var shares = List<F64>(), treated = 0
   for period, treatment in treatments {
+    invariant treated == treated_before(treatments, period, lookback + 1)
+    invariant shares.size == period
+    invariant every done, share in shares { identical(share, share_at(treatments, done, lookback)) }
+
     if treatment == :treated { treated += 1 }
     if period > lookback and treatments[period - lookback - 1] == :treated { treated -= 1 }
     shares.push(F64(treated) / (F64(lookback) + 1.0))
@@ -84,4 +98,35 @@ pub fn used_by(rows: [List<Treatment>], readings: [Reading], lookback: Int, cycl
   }
 
   used
+}
+
+// A reading for each of a site's included periods that has an outcome.
+pub spec fn readings_of(
+  site: Int,
+  standings: [Standing],
+  shares: [F64],
+  outcomes: [F64?],
+) -> [Reading] {
+  standing = standings.last() else return []
+  period = standings.size - 1
+  earlier = readings_of(site, standings[..period], shares, outcomes)
+
+  :included(chances) = standing else return earlier
+  some(some(outcome)) = outcomes.get(period) else return earlier
+  share = shares.get(period) else return earlier
+  earlier + [Reading { site, period, chances, outcome, share }]
+}
+
+pub spec fn shares_of(treatments: [Treatment], lookback: Int) -> [F64] {
+  range_list(0, treatments.size).map(period => share_at(treatments, period, lookback))
+}
+
+spec fn share_at(treatments: [Treatment], period: Int, lookback: Int) -> F64 {
+  F64(treated_before(treatments, period + 1, lookback + 1)) / (F64(lookback) + 1.0)
+}
+
+// How many of the `length` periods before `end` are treated.
+spec fn treated_before(treatments: [Treatment], end: Int, length: Int) -> Int {
+  if not (0 <= end <= treatments.size and length >= 0) { return 0 }
+  treatments[max(end - length, 0)..end].count(treatment => treatment == :treated)
 }

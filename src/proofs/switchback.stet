@@ -1,4 +1,4 @@
-// Steps in the proofs about Design.draw and Design.estimate.
+// Steps in the proofs about Design.draw, Design.estimate and Design.analyze.
 
 part of switchback
 
@@ -84,5 +84,53 @@ proof fn same_site_samples(
 
   if own.size > 0 {
     same_site_samples(treatment, own[..own.size - 1], marks, one, other)
+  }
+}
+
+proof fn standings_include(design: Design, at: Int) {
+  require 0 <= at < design.plan.sites.size
+  claim every period, standing in design.standings_at(at) {
+    (standing is :included(_))
+      == (reason_to_exclude(design.plan, design.plan.sites[at], period) is none)
+  }
+}
+
+proof fn same_readings(
+  design: Design,
+  real: [List<Treatment>],
+  one: [Outcome],
+  other: [Outcome],
+  sites: Int,
+) {
+  require 0 <= sites <= design.plan.sites.size, agree_where_included(design.plan, one, other)
+  claim identical(design.readings_of(real, one, sites), design.readings_of(real, other, sites))
+
+  if sites > 0 {
+    site = design.plan.sites[sites - 1]
+    same_readings(design, real, one, other, sites - 1)
+    standings_include(design, sites - 1)
+    same_site_readings(
+      sites - 1,
+      design.standings_at(sites - 1),
+      readings.shares_of(real.get(sites - 1) else [], design.plan.lookback),
+      values_at(design.plan, site, one),
+      values_at(design.plan, site, other),
+    )
+  }
+}
+
+proof fn same_site_readings(site: Int, own: [Standing], shares: [F64], one: [F64?], other: [F64?]) {
+  require own.size <= one.size, own.size <= other.size
+  require every period, standing in own {
+    if standing is :included(_) { identical(one[period], other[period]) }
+  }
+
+  claim identical(
+    readings.readings_of(site, own, shares, one),
+    readings.readings_of(site, own, shares, other),
+  )
+
+  if own.size > 0 {
+    same_site_readings(site, own[..own.size - 1], shares, one, other)
   }
 }
