@@ -321,6 +321,9 @@ pub fn Design.analyze(
   }
 
   claim if succeeds { lists_exclusions(result.excluded, @plan, @plan.sites) }
+  claim if succeeds {
+    @is_adjusted_effect(result.adjusted_effect, schedule, outcomes, cycle)
+  }
 
   options = analysis.Options.new(cycle, redraws, confidence)
   @check(schedule)
@@ -390,7 +393,6 @@ pub proof fn excluded_outcomes_change_no_analysis(
   redraws: Int,
   confidence: Int,
 ) {
-  require observations.fit_plan(one, design.plan), observations.fit_plan(other, design.plan)
   require agree_where_included(design.plan, one, other)
   claim if design.analyze(schedule, one, seed, cycle, redraws, confidence) returns first {
     if design.analyze(schedule, other, seed, cycle, redraws, confidence) returns second {
@@ -399,6 +401,33 @@ pub proof fn excluded_outcomes_change_no_analysis(
   }
 
   same_readings(design, rows_of(design.plan, schedule), one, other, design.plan.sites.size)
+}
+
+// Nor can an unclean period's outcome move the adjusted effect.
+pub proof fn unclean_outcomes_keep_the_adjusted_effect(
+  design: Design,
+  schedule: Schedule,
+  one: [Outcome],
+  other: [Outcome],
+  seed: i128,
+  cycle: Int?,
+  redraws: Int,
+  confidence: Int,
+) {
+  require agree_where_needed(design.plan, schedule, one, other)
+  claim if design.analyze(schedule, one, seed, cycle, redraws, confidence) returns first {
+    if design.analyze(schedule, other, seed, cycle, redraws, confidence) returns second {
+      identical(first.adjusted_effect, second.adjusted_effect)
+    }
+  }
+
+  if design.analyze(schedule, one, seed, cycle, redraws, confidence) returns first {
+    if design.analyze(schedule, other, seed, cycle, redraws, confidence) returns second {
+      same_adjusted_effect(
+        design, schedule, one, other, cycle, first.adjusted_effect, second.adjusted_effect,
+      )
+    }
+  }
 }
 
 pub spec fn agree_where_included(plan: Plan, one: [Outcome], other: [Outcome]) -> Bool {
@@ -498,6 +527,25 @@ pub spec fn has_included_outcomes(plan: Plan, site: Str, outcomes: [Outcome]) ->
       observations.value_at(outcomes, site, period) is some(value) and value.is_finite()
     }
   }
+}
+
+// Whether it's what the fit gives for this schedule, from the included periods.
+pub spec fn Design.is_adjusted_effect(
+  self,
+  effect: F64,
+  schedule: Schedule,
+  outcomes: [Outcome],
+  cycle: Int?,
+) -> Bool {
+  rows = rows_of(@plan, schedule)
+  levels = min(cycle else @plan.periods, @plan.periods)
+  is_allowed(@plan, schedule)
+    and levels >= 1
+    and @read_included(rows, outcomes) returns _
+    and @read_included(rows, outcomes) returns included
+    and analysis.effects_of(@plan, rows, included, levels) returns _
+    and analysis.effects_of(@plan, rows, included, levels) returns some(own)
+    and identical(effect, own.on_outcomes.value)
 }
 
 // What an analysis reads at the plan's first few sites.

@@ -6,7 +6,7 @@ import ./comparison { Effects, Interval }
 import ./fit { Fit }
 import ./levels { Shape }
 import ./plan { Plan, Treatment }
-import ./readings { Reading, used_by }
+import ./readings { Reading, clean_in, used_by }
 import ./standing { Exclusion }
 import ./trials { Trials }
 import ./weighting { EstimateProblem }
@@ -39,17 +39,22 @@ AnalysisProblem is Shown {
   }
 }
 
-pub type Options { cycle: Int?, redraws: Int, confidence: Int }
+pub type Options { pub readonly cycle: Int?, redraws: Int, confidence: Int }
   where (cycle else 1) >= 1 and redraws >= 1 and 1 <= confidence <= 99
 
 pub fn Options.new(cycle: Int?, redraws: Int, confidence: Int) -> Options fails AnalysisProblem {
   claim succeeds == ((cycle else 1) >= 1 and redraws >= 1 and 1 <= confidence <= 99)
+  claim if succeeds { result.cycle == cycle }
 
   if cycle is some(periods) and periods < 1 { fail :bad_cycle }
   if redraws < 1 { fail :bad_redraws }
   if not (1 <= confidence <= 99) { fail :bad_confidence }
   Options { cycle, redraws, confidence }
 }
+
+// How many levels the periods have. With no cycle, or one that outlasts the trial, each has its
+// own.
+pub fn Options.levels(self, plan: Plan) -> Int { min(@cycle else plan.periods, plan.periods) }
 
 // Design.draw gives each site the stream of its position. Using none of those keeps the redraws
 // independent of the real schedule, even if both are made from one seed.
@@ -66,10 +71,15 @@ pub fn analyze(
   take excluded: List<Exclusion>,
 ) -> Analysis fails EstimateProblem | AnalysisProblem {
   claim if succeeds { result.excluded == excluded }
+  claim if succeeds {
+    effects_of(plan, real, readings, options.levels(plan)) returns _
+      and effects_of(plan, real, readings, options.levels(plan)) returns some(own)
+      and identical(result.adjusted_effect, own.on_outcomes.value)
+  }
 
   if readings.is_empty() { fail :all_excluded }
 
-  cycle = min(options.cycle else plan.periods, plan.periods)
+  cycle = options.levels(plan)
   own = effects_of(plan, real, readings, cycle) else fail :inseparable
 
   all = trials.count_up_to(options.redraws)
@@ -96,9 +106,27 @@ pub fn analyze(
 
 // Returns none if the schedule is inseparable. The p-value is only fair if the real schedule and
 // the others are treated alike, so they all come through here.
-fn effects_of(plan: Plan, rows: [List<Treatment>], readings: [Reading], cycle: Int) -> Effects?
+pub fn effects_of(plan: Plan, rows: [List<Treatment>], readings: [Reading], cycle: Int) -> Effects?
     fails EstimateProblem {
   used = used_by(rows, readings, plan.lookback, cycle)
   fitted = try Fit.new(Shape { sites: rows.size, levels: cycle }, used.cells, used.treatments)
   Effects { on_outcomes: fitted.effect_on(used.outcomes), on_shares: fitted.effect_on(used.shares) }
+}
+
+pub proof fn only_clean_readings_count(
+  plan: Plan,
+  rows: [List<Treatment>],
+  one: [Reading],
+  other: [Reading],
+  cycle: Int,
+) {
+  require plan.lookback >= 0, cycle >= 1
+  require identical(clean_in(rows, one, plan.lookback), clean_in(rows, other, plan.lookback))
+  claim if effects_of(plan, rows, one, cycle) returns first {
+    if effects_of(plan, rows, other, cycle) returns second { identical(first, second) }
+  }
+
+  prove if used_by(rows, one, plan.lookback, cycle) returns first {
+    if used_by(rows, other, plan.lookback, cycle) returns second { identical(first, second) }
+  }
 }

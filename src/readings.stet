@@ -76,10 +76,13 @@ pub data Used {
 // `rows` has each site's treatments, which needn't be the real ones.
 pub fn used_by(rows: [List<Treatment>], readings: [Reading], lookback: Int, cycle: Int) -> Used {
   require lookback >= 0, cycle >= 1
+  claim result.holds(clean_in(rows, readings, lookback), rows, cycle)
 
   marks = rows.map(row => clean.mark(row, lookback))
   var used = Used {}
-  for reading in readings {
+  for done, reading in readings {
+    invariant used.holds(clean_in(rows, readings[..done], lookback), rows, cycle)
+
     treatment = marks[reading.site][reading.period] else continue
     chance = match treatment {
       :control => reading.chances.control
@@ -98,6 +101,39 @@ pub fn used_by(rows: [List<Treatment>], readings: [Reading], lookback: Int, cycl
   }
 
   used
+}
+
+pub spec fn clean_in(rows: [List<Treatment>], readings: [Reading], lookback: Int) -> [Reading] {
+  readings.filter(
+    reading => rows.get(reading.site) is some(row)
+      and clean.clean_under(row, reading.period, lookback) is not none
+  )
+}
+
+// Whether it has just these readings, each weighted by one over its chance of its treatment.
+pub spec fn Used.holds(self, readings: [Reading], rows: [List<Treatment>], cycle: Int) -> Bool {
+  cycle >= 1
+    and @cells.size == readings.size
+    and @treatments.size == readings.size
+    and @outcomes.size == readings.size
+    and @shares.size == readings.size
+    and every at, reading in readings {
+      rows.get(reading.site) is some(row)
+        and row.get(reading.period) == @treatments[at]
+        and @cells[at].site == reading.site
+        and @cells[at].level == reading.period % cycle
+        and identical(
+          @cells[at].weight,
+          1.0
+            / if @treatments[at] == :treated {
+              reading.chances.treated
+            } else {
+              reading.chances.control
+            },
+        )
+        and identical(@outcomes[at], reading.outcome)
+        and identical(@shares[at], reading.share)
+    }
 }
 
 // A reading for each of a site's included periods that has an outcome.

@@ -134,3 +134,92 @@ proof fn same_site_readings(site: Int, own: [Standing], shares: [F64], one: [F64
     same_site_readings(site, own[..own.size - 1], shares, one, other)
   }
 }
+
+proof fn same_adjusted_effect(
+  design: Design,
+  schedule: Schedule,
+  one: [Outcome],
+  other: [Outcome],
+  cycle: Int?,
+  first: F64,
+  second: F64,
+) {
+  require agree_where_needed(design.plan, schedule, one, other)
+  require design.is_adjusted_effect(first, schedule, one, cycle)
+  require design.is_adjusted_effect(second, schedule, other, cycle)
+  claim identical(first, second)
+
+  plan = design.plan
+  rows = rows_of(plan, schedule)
+  same_clean_readings(design, schedule, one, other, plan.sites.size)
+  if design.read_included(rows, one) returns a {
+    if design.read_included(rows, other) returns b {
+      analysis.only_clean_readings_count(
+        plan,
+        rows,
+        a,
+        b,
+        min(cycle else plan.periods, plan.periods),
+      )
+    }
+  }
+}
+
+proof fn same_clean_readings(
+  design: Design,
+  schedule: Schedule,
+  one: [Outcome],
+  other: [Outcome],
+  sites: Int,
+) {
+  require 0 <= sites <= design.plan.sites.size,
+    agree_where_needed(design.plan, schedule, one, other)
+
+  spec plan = design.plan
+  spec rows = rows_of(plan, schedule)
+  claim identical(
+    readings.clean_in(rows, design.readings_of(rows, one, sites), plan.lookback),
+    readings.clean_in(rows, design.readings_of(rows, other, sites), plan.lookback),
+  )
+
+  if sites > 0 {
+    site = plan.sites[sites - 1]
+    same_clean_readings(design, schedule, one, other, sites - 1)
+    standings_include(design, sites - 1)
+    same_clean_site_readings(
+      rows,
+      plan.lookback,
+      sites - 1,
+      design.standings_at(sites - 1),
+      readings.shares_of(rows.get(sites - 1) else [], plan.lookback),
+      values_at(plan, site, one),
+      values_at(plan, site, other),
+    )
+  }
+}
+
+proof fn same_clean_site_readings(
+  rows: [List<Treatment>],
+  lookback: Int,
+  site: Int,
+  own: [Standing],
+  shares: [F64],
+  one: [F64?],
+  other: [F64?],
+) {
+  require 0 <= site < rows.size, own.size <= one.size, own.size <= other.size
+  require every period, standing in own {
+    if standing is :included(_) and clean.clean_under(rows[site], period, lookback) is not none {
+      identical(one[period], other[period])
+    }
+  }
+
+  claim identical(
+    readings.clean_in(rows, readings.readings_of(site, own, shares, one), lookback),
+    readings.clean_in(rows, readings.readings_of(site, own, shares, other), lookback),
+  )
+
+  if own.size > 0 {
+    same_clean_site_readings(rows, lookback, site, own[..own.size - 1], shares, one, other)
+  }
+}
