@@ -1,5 +1,7 @@
 // Ranks the real schedule's adjusted effect among those of the schedules that it's compared with.
 
+part proofs/comparison
+
 import ./fit { Rounded }
 import ./weighting { EstimateProblem }
 
@@ -13,6 +15,8 @@ pub data Interval { low: F64, high: F64 }
 
 // `compared` has to include the real schedule, here and below.
 pub fn p_value(real: Rounded, compared: [Effects]) -> F64 {
+  claim identical(result, F64(rank(real, compared)) / F64(compared.size))
+
   F64(compared.count(other => is_as_far(other.on_outcomes, real))) / F64(compared.size)
 }
 
@@ -89,4 +93,29 @@ fn gap_toward(direction: F64, real: Rounded, other: Effects) -> Gap? fails Estim
 fn finite(number: F64) -> F64 fails EstimateProblem {
   if not number.is_finite() { fail :too_large }
   number
+}
+
+// How many of the schedules count toward this one's p-value.
+pub spec fn rank(real: Rounded, compared: [Effects]) -> Int {
+  compared.count(other => is_as_far(other.on_outcomes, real))
+}
+
+// If the treatment does nothing, any of the compared schedules is as likely to be the real one. At
+// most k of n would get a p-value of k/n or less, however the ties fall.
+pub proof fn small_p_values_are_rare(compared: [Effects], k: Size) {
+  require every one in compared {
+    one.on_outcomes.value.is_finite() and one.on_outcomes.error >= 0.0
+  }
+
+  claim compared.count(one => rank(one.on_outcomes, compared) <= k) <= k
+
+  // They all count toward the p-value of the one whose effect is nearest to 0.
+  small = compared.filter(one => rank(one.on_outcomes, compared) <= k)
+  if small.size > 0 {
+    nearest = small[nearest_to_zero(small)].on_outcomes
+    prove every one in small { is_as_far(one.on_outcomes, nearest) }
+    prove every one in compared {
+      if rank(one.on_outcomes, compared) <= k { is_as_far(one.on_outcomes, nearest) }
+    }
+  }
 }
