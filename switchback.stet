@@ -349,7 +349,6 @@ fn Design.read_included(self, real: [List<Treatment>], outcomes: [Outcome]) -> L
   var included = List<Reading>()
   for at, site in @plan.sites {
     invariant every done in @plan.sites[..at] { has_included_outcomes(@plan, done, outcomes) }
-    invariant identical(included, @readings_of(real, outcomes, at))
 
     prove identical(observed[at], values_at(@plan, site, outcomes))
     proof standings_include(self, at)

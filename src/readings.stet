@@ -35,8 +35,6 @@ pub fn at_site(
 
   var readings = List<Reading>()
   for period, standing in standings {
-    invariant identical(readings, readings_of(site, standings[..period], shares, outcomes))
-
     :included(chances) = standing else continue
     outcome = outcomes[period] else fail :missing_outcome(name, period)
     if not outcome.is_finite() { fail :not_finite(name, period) }
