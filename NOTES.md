@@ -1,7 +1,10 @@
 # Notes
 
 ## Open questions about the spec
-None.
+Each has an answer for now, which the owner may want to change.
+
+- **How near is "only by rounding"?** Two effects tie if they're within a bound on their rounding, which is about 1e-15 of the size of the outcomes that they use, levels included. An outcome of 900.4 is already rounded in proportion to 900, so the bound can't ignore the levels. A site at a level of 1e12 therefore makes effects within about 0.001 of each other tie. That only raises the p-value and widens the interval.
+- **Which numbers are "too large to work with"?** A weight, a sum or an end of the interval that overflows a float, in any compared schedule, is `:too_large`. So is a schedule whose weights total over 1e12 times what tells the effect from the levels, since rounding could then spoil its effect. That takes a clean period whose chance is tiny beside the others'. Comparing 2^48 schedules or more is `:too_many_redraws`, and any fewer are tried, however long that takes.
 
 ## Rules that must always hold
 1. No schedule breaks a blackout.
@@ -44,3 +47,6 @@ None.
 - An effect E is tested by taking from each outcome E times the share of that period and its lookback that was really treated. The interval is the smallest that holds every E whose p-value is then strictly above 1 minus the confidence. Either end may be infinite.
 - Every included period needs a finite outcome, clean or not.
 - A cycle or redraws below 1, a confidence outside 1 to 99, an inseparable real schedule and numbers too large to work with are refused. A bad schedule, a bad or missing outcome and a wholly excluded trial get the estimate's failures.
+- A cycle that's as long as the trial, or longer, is the same as none.
+- The redraws are independent of the real schedule even if the same seed drew it. Only that seed's low 64 bits count, too.
+- The interval's ends include the allowance for ties, so an effect that's exactly at an end is inside.
