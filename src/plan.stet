@@ -38,6 +38,8 @@ pub data Plan {
   blackouts: List<Blackout> = [],
   treated_runs: RunLimits = RunLimits {},
   control_runs: RunLimits = RunLimits {},
+  // Each names two or more sites that have the same treatment in every period.
+  links: List<List<Text>> = [],
 }
 
 pub fn Plan.run_limits(self, treatment: Treatment) -> RunLimits {
@@ -47,7 +49,7 @@ pub fn Plan.run_limits(self, treatment: Treatment) -> RunLimits {
   }
 }
 
-// A blackout is named by its position in the plan's list.
+// A blackout or a link is named by its position in the plan's list.
 pub type PlanProblem =
   | no_sites
   | repeated_site(Text)
@@ -56,6 +58,9 @@ pub type PlanProblem =
   | bad_run_limits(Treatment)
   | bad_blackout_periods(Int)
   | unknown_blackout_site(Int)
+  | short_link(Int)
+  | unknown_link_site(Int)
+  | linked_twice(Text)
   | impossible(Text)
 
 PlanProblem is Shown {
@@ -68,6 +73,9 @@ PlanProblem is Shown {
       :bad_run_limits(treatment) => "{treatment.name} runs need 1 <= shortest <= longest"
       :bad_blackout_periods(at) => "blackout {at} needs 0 <= first <= last < periods"
       :unknown_blackout_site(at) => "blackout {at} names a site that isn't in the plan"
+      :short_link(at) => "link {at} needs at least two sites"
+      :unknown_link_site(at) => "link {at} names a site that isn't in the plan"
+      :linked_twice(site) => "the links name the site {site} twice"
       :impossible(site) => "no schedule for {site} keeps both its blackouts and the run limits"
     }
   }
@@ -100,6 +108,25 @@ pub fn validate(plan: Plan) fails PlanProblem {
     if not (0 <= blackout.first <= blackout.last < plan.periods) { fail :bad_blackout_periods(at) }
     if blackout.site is some(site) and not sites.has(site) { fail :unknown_blackout_site(at) }
   }
+
+  validate_links(plan.links, sites)
+}
+
+fn validate_links(links: [List<Text>], sites: Set<Text>) fails PlanProblem {
+  claim succeeds
+    == (are_apart(links) and every link in links {
+      link.size >= 2 and every site in link { sites.has(site) }
+    })
+
+  var linked = Set<Text>()
+  for at, link in links {
+    if link.size < 2 { fail :short_link(at) }
+    for site in link {
+      if not sites.has(site) { fail :unknown_link_site(at) }
+      if linked.has(site) { fail :linked_twice(site) }
+      linked.add(site)
+    }
+  }
 }
 
 // Returns each site's position in the plan.
@@ -125,6 +152,10 @@ pub spec fn is_valid(plan: Plan) -> Bool {
     and are_distinct(plan.sites)
     and allows_some_run(plan.control_runs)
     and allows_some_run(plan.treated_runs)
+    and are_apart(plan.links)
+    and (every link in plan.links {
+      link.size >= 2 and every site in link { plan.sites.has(site) }
+    })
     and every blackout in plan.blackouts {
       0 <= blackout.first <= blackout.last < plan.periods
         and if blackout.site is some(site) { plan.sites.has(site) }
@@ -134,6 +165,15 @@ pub spec fn is_valid(plan: Plan) -> Bool {
 spec fn are_distinct(sites: [Text]) -> Bool {
   every later in 0..sites.size {
     every earlier in 0..later { sites[earlier] != sites[later] }
+  }
+}
+
+// Whether no site is named twice, in one link or in two.
+spec fn are_apart(links: [List<Text>]) -> Bool {
+  every later, link in links {
+    are_distinct(link) and every earlier in 0..later {
+      every site in link { not links[earlier].has(site) }
+    }
   }
 }
 

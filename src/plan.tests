@@ -34,3 +34,20 @@ test "a blackout for a misspelled site is refused" {
   blackouts: List<Blackout> = [Blackout { first: 0, last: 0, site: "North" }]
   expect validate(Plan { ..week(), blackouts }) fails :unknown_blackout_site(0)
 }
+
+fn linked(links: List<List<Text>>) -> Plan { Plan { ..week(), sites: ["a", "b", "c"], links } }
+
+test "a link needs two or more of the plan's sites" {
+  validate(linked([["a", "b", "c"]]))
+  expect validate(linked([[]])) fails :short_link(0)
+  expect validate(linked([["a"]])) fails :short_link(0)
+  expect validate(linked([["a", "z"]])) fails :unknown_link_site(0)
+  expect validate(linked([["a", "b"], ["c"]])) fails :short_link(1)
+  expect validate(linked([["a", "b"], ["C", "c"]])) fails :unknown_link_site(1)
+}
+
+test "the links can't name a site twice" {
+  expect validate(linked([["a", "a"]])) fails :linked_twice("a")
+  expect validate(linked([["a", "b", "a"]])) fails :linked_twice("a")
+  expect validate(linked([["a", "b"], ["b", "c"]])) fails :linked_twice("b")
+}

@@ -19,6 +19,9 @@ test plan_text {
   :bad_run_limits(:treated) => "treated runs need 1 <= shortest <= longest"
   :bad_blackout_periods(2)  => "blackout 2 needs 0 <= first <= last < periods"
   :unknown_blackout_site(2) => "blackout 2 names a site that isn't in the plan"
+  :short_link(2)            => "link 2 needs at least two sites"
+  :unknown_link_site(2)     => "link 2 names a site that isn't in the plan"
+  :linked_twice("north")    => "the links name the site north twice"
   :impossible("north")      => "no schedule for north keeps both its blackouts and the run limits"
 }
 
