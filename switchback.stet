@@ -149,7 +149,7 @@ fn sites_by_calendar(plan: Plan) -> Map<Calendar, List<Int>> {
       members.size > 0 and is_shared(calendar, plan, members)
     }
 
-    sharing.get_or_insert(Calendar.new(plan, blackouts, site), []).push(at)
+    sharing.get_or_insert(Calendar.new(plan, blackouts, [site]), []).push(at)
   }
 
   sharing

@@ -11,21 +11,31 @@ pub fn Blackouts.new(plan: Plan) -> Blackouts {
   Blackouts { by_site: plan.blackouts.group_by(blackout => blackout.site) }
 }
 
-// Returns the blackouts that cover every site, and then this site's own.
-pub fn Blackouts.at(self, site: Str) -> List<Blackout> {
+// Returns the blackouts that cover every site, and then these sites' own.
+pub fn Blackouts.at(self, sites: [Text]) -> List<Blackout> {
+  proved require sites.size >= 1
   claim every plan: Plan {
     if @are_of(plan) {
-      (every blackout in result { blackout.applies_to(site) and plan.blackouts.has(blackout) })
+      (every blackout in result {
+        applies_to_any(blackout, sites) and plan.blackouts.has(blackout)
+      })
         and every blackout in plan.blackouts {
-          if blackout.applies_to(site) { result.has(blackout) }
+          if applies_to_any(blackout, sites) { result.has(blackout) }
         }
     }
   }
 
   var found = List<Blackout>()
   if @by_site.get(none) is some(shared) { found.extend(shared) }
-  if @by_site.get(some(copy site)) is some(own) { found.extend(own) }
+  for site in sites {
+    if @by_site.get(some(site)) is some(own) { found.extend(own) }
+  }
+
   found
+}
+
+pub spec fn applies_to_any(blackout: Blackout, sites: [Text]) -> Bool {
+  any site in sites { blackout.applies_to(site) }
 }
 
 // Whether each of the plan's blackouts is under the site that it names, and there are no others.

@@ -10,7 +10,8 @@ test "a site has the blackouts that name it or no site, even if its name is empt
     blackouts: [own, shared, unnamed],
   })
 
-  expect blackouts.at("north") == [shared, own]
-  expect blackouts.at("") == [shared, unnamed]
-  expect blackouts.at("south") == [shared]
+  expect blackouts.at(["north"]) == [shared, own]
+  expect blackouts.at([""]) == [shared, unnamed]
+  expect blackouts.at(["south"]) == [shared]
+  expect blackouts.at(["south", "", "north"]) == [shared, unnamed, own]
 }

@@ -1,12 +1,13 @@
-// Turns the plan's rules for one site into answers about where a run may begin and how long it may
-// last. Sites with equal calendars have the same schedules, so they can share the counting.
+// Turns the plan's rules for one site, or for several that switch together, into answers about
+// where a run may begin and how long it may last. Sites with equal calendars have the same
+// schedules, so they can share the counting.
 
 part proofs/calendar
 
-import ./blackouts { Blackouts }
+import ./blackouts { Blackouts, applies_to_any }
 import ./plan { Blackout, BlackoutKind, Pattern, Plan, RunLimits, Treatment, is_valid }
 import ./rows { all_rows }
-import ./rules { allowed_rows, is_run, keeps_rules }
+import ./rules { is_run, shared_rows, suits_all }
 
 pub type Calendar {
   pub readonly periods: Int,
@@ -30,17 +31,18 @@ pub fn Lengths.longer_than(self, periods: Int) -> Lengths {
   Lengths { ..self, shortest: max(@shortest, periods + 1) }
 }
 
-pub fn Calendar.new(plan: Plan, blackouts: Blackouts, site: Str) -> Calendar {
-  proved require is_valid(plan), blackouts.are_of(plan)
-  claim result.is_for(plan, site)
-  claim result.rows() == allowed_rows(plan, site) by { has_the_allowed_rows(result, plan, site) }
+// The sites share one schedule, so a blackout at any of them holds for all.
+pub fn Calendar.new(plan: Plan, blackouts: Blackouts, sites: [Text]) -> Calendar {
+  proved require is_valid(plan), blackouts.are_of(plan), sites.size >= 1
+  claim result.is_for(plan, sites)
+  claim result.rows() == shared_rows(plan, sites) by { has_the_shared_rows(result, plan, sites) }
 
   var is_treatable = List.filled(plan.periods, true), is_frozen = List.filled(plan.periods, false)
-  applying = blackouts.at(site)
+  applying = blackouts.at(sites)
   for done, blackout in applying {
     invariant every period in 0..plan.periods {
-      is_treatable[period] != is_covered(applying[..done], site, :no_treatment, period)
-        and is_frozen[period] == is_covered(applying[..done], site, :no_switching, period)
+      is_treatable[period] != is_covered(applying[..done], sites, :no_treatment, period)
+        and is_frozen[period] == is_covered(applying[..done], sites, :no_switching, period)
     }
 
     match blackout.kind {
@@ -51,7 +53,7 @@ pub fn Calendar.new(plan: Plan, blackouts: Blackouts, site: Str) -> Calendar {
 
   prove every period in 0..plan.periods {
     every kind: BlackoutKind {
-      is_covered(applying, site, kind, period) == is_covered(plan.blackouts, site, kind, period)
+      is_covered(applying, sites, kind, period) == is_covered(plan.blackouts, sites, kind, period)
     }
   }
 
@@ -142,22 +144,22 @@ pub spec fn Calendar.rows(self) -> [[Treatment]] {
   all_rows(@periods).filter(row => @allows(0, row))
 }
 
-// Whether the calendar holds what the plan says of this site.
-pub spec fn Calendar.is_for(self, plan: Plan, site: Str) -> Bool {
+// Whether the calendar holds what the plan says of these sites.
+pub spec fn Calendar.is_for(self, plan: Plan, sites: [Text]) -> Bool {
   @periods == plan.periods
     and @pattern == plan.pattern
     and @treated_runs == plan.treated_runs
     and @control_runs == plan.control_runs
     and every period in 0..@periods {
-      @is_frozen[period] == is_covered(plan.blackouts, site, :no_switching, period)
+      @is_frozen[period] == is_covered(plan.blackouts, sites, :no_switching, period)
         and (@treatable_through[period] == 0)
-          == is_covered(plan.blackouts, site, :no_treatment, period)
+          == is_covered(plan.blackouts, sites, :no_treatment, period)
     }
 }
 
-spec fn is_covered(blackouts: [Blackout], site: Str, kind: BlackoutKind, period: Int) -> Bool {
+spec fn is_covered(blackouts: [Blackout], sites: [Text], kind: BlackoutKind, period: Int) -> Bool {
   any blackout in blackouts {
-    blackout.applies_to(site)
+    applies_to_any(blackout, sites)
       and blackout.kind == kind
       and blackout.first <= period <= blackout.last
   }

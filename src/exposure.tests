@@ -4,7 +4,7 @@ import ./model { SmallPlan, allowed_rows, is_clean }
 import ./plan { Blackout, Plan, RunLimits }
 
 fn exposures_of(plan: Plan) -> List<Exposure> {
-  by_period(Schedules.new(Calendar.new(plan, Blackouts.new(plan), "north")), plan.lookback)
+  by_period(Schedules.new(Calendar.new(plan, Blackouts.new(plan), ["north"])), plan.lookback)
 }
 
 fn chance(ways: Int, out_of: Int) -> Chance {

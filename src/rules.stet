@@ -30,7 +30,7 @@ pub fn find_breach(
   claim (result is none) == keeps_rules(plan, site, treatments)
 
   if treatments.size != plan.periods { return :wrong_length }
-  if find_broken_blackout(blackouts.at(site), treatments) is some(at) { return :blackout(at) }
+  if find_broken_blackout(blackouts.at([site]), treatments) is some(at) { return :blackout(at) }
   if plan.pattern == :staggered and find_revert(treatments) is some(at) { return :reverted(at) }
   if find_bad_run(plan, treatments) is some(at) { return :run_limit(at) }
   none
@@ -104,8 +104,15 @@ pub spec fn keeps_rules(plan: Plan, site: Str, treatments: [Treatment]) -> Bool 
 }
 
 // Lists every schedule that the plan allows a site, once each.
-pub spec fn allowed_rows(plan: Plan, site: Str) -> [[Treatment]] {
-  all_rows(plan.periods).filter(row => keeps_rules(plan, site, row))
+pub spec fn allowed_rows(plan: Plan, site: Text) -> [[Treatment]] { shared_rows(plan, [site]) }
+
+// Lists the schedules that keep the rules of all these sites.
+pub spec fn shared_rows(plan: Plan, sites: [Text]) -> [[Treatment]] {
+  all_rows(plan.periods).filter(row => suits_all(plan, sites, row))
+}
+
+pub spec fn suits_all(plan: Plan, sites: [Text], treatments: [Treatment]) -> Bool {
+  every site in sites { keeps_rules(plan, site, treatments) }
 }
 
 pub spec fn keeps_blackouts(blackouts: [Blackout], site: Str, treatments: [Treatment]) -> Bool {

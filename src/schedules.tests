@@ -8,7 +8,7 @@ fn open_plan(periods: Int) -> Plan {
 }
 
 fn schedules_of(plan: Plan) -> Schedules {
-  Schedules.new(Calendar.new(plan, Blackouts.new(plan), "north"))
+  Schedules.new(Calendar.new(plan, Blackouts.new(plan), ["north"]))
 }
 
 test "the count is the model's" (small: SmallPlan) {
@@ -63,4 +63,17 @@ test "each third of the ranks is drawn as often, whether they take one word or s
 
   // That's about four standard deviations.
   expect hits.all(count => 900 <= count <= 1100)
+}
+
+test "sites that switch together have just the schedules that each of them could have" (
+  small: SmallPlan,
+) {
+  plan = small.plan()
+  schedules = Schedules.new(Calendar.new(plan, Blackouts.new(plan), plan.sites))
+  south = Set.of(allowed_rows(plan, "south"))
+  shared = allowed_rows(plan, "north").filter(row => south.has(row))
+
+  expect schedules.count() == Nat.from_u64(u64(shared.size))
+  ranked = List.filled_by(shared.size, rank => schedules.with_rank(Nat.from_u64(u64(rank))))
+  expect Set.of(ranked) == Set.of(shared)
 }

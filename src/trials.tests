@@ -14,7 +14,7 @@ const three_sites = Plan {
 }
 
 fn trials_of(plan: Plan) -> Trials {
-  Trials.new(["b", "a"].map(site => Calendar.new(plan, Blackouts.new(plan), site)), [1, 0, 1])
+  Trials.new(["b", "a"].map(site => Calendar.new(plan, Blackouts.new(plan), [site])), [1, 0, 1])
 }
 
 fn model_trials() -> Set<List<List<Treatment>>> {

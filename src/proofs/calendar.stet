@@ -2,20 +2,20 @@
 
 part of calendar
 
-proof fn has_the_allowed_rows(calendar: Calendar, plan: Plan, site: Str) {
-  require calendar.is_for(plan, site)
-  claim calendar.rows() == allowed_rows(plan, site)
+proof fn has_the_shared_rows(calendar: Calendar, plan: Plan, sites: [Text]) {
+  require calendar.is_for(plan, sites)
+  claim calendar.rows() == shared_rows(plan, sites)
 
   prove every row in all_rows(plan.periods) {
-    calendar.allows(0, row) == keeps_rules(plan, site, row)
+    calendar.allows(0, row) == suits_all(plan, sites, row)
   } by {
-    calendar.allows_just_the_rules(plan, site, row)
+    calendar.allows_just_the_rules(plan, sites, row)
   }
 }
 
-pub proof fn Calendar.allows_just_the_rules(self, plan: Plan, site: Str, row: [Treatment]) {
-  require @is_for(plan, site), row.size == @periods
-  claim @allows(0, row) == keeps_rules(plan, site, row)
+pub proof fn Calendar.allows_just_the_rules(self, plan: Plan, sites: [Text], row: [Treatment]) {
+  require @is_for(plan, sites), row.size == @periods
+  claim @allows(0, row) == suits_all(plan, sites, row)
 
   if @allows(0, row) {
     prove every period in 0..row.size { @allows_period(row, period) } by {
