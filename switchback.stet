@@ -11,6 +11,7 @@ import ./src/calendar { Calendar }
 import ./src/clean
 import ./src/comparison
 import ./src/exposure
+import ./src/links { Links, are_leads, switching_with }
 import ./src/outcomes as observations
 import ./src/plan as plans
 import ./src/readings { Reading }
@@ -64,20 +65,23 @@ pub type Design {
   groups: List<Group>,
   // For each of the plan's sites, the position of its group.
   group_of: List<Int>,
+  // And the position of the site that it follows, which is its own if it's drawn itself.
+  lead_of: List<Int>,
 }
   claim plans.is_valid(@plan) and @group_of.size == @plan.sites.size
-  claim plans.are_positions(@position_of, @plan.sites)
+  claim plans.are_positions(@position_of, @plan.sites) and are_leads(@lead_of, @plan)
   claim every at, site in @plan.sites {
     0 <= @group_of[at] < @groups.size and @groups[@group_of[at]].is_for(@plan, site)
   }
   claim every at, position in @group_of {
-    0 <= position < @groups.size and @groups[position].members.has(at)
+    0 <= position < @groups.size and @groups[position].members.has(@lead_of[at])
   }
   claim every group in @groups { is_shared(group.calendar, @plan, group.members) }
 
-// The sites that have one calendar, by their positions in the plan. Exact counts take memory in
-// proportion to the square of the periods, so they aren't kept. A call that needs them works them
-// out for one group at a time, except that an analysis needs them all at once.
+// The sites that have one calendar, by their positions in the plan. A link is listed by its lead
+// alone. Exact counts take memory in proportion to the square of the periods, so they aren't kept.
+// A call that needs them works them out for one group at a time, except that an analysis needs them
+// all at once.
 type Group { calendar: Calendar, members: List<Int>, standings: List<Standing> }
 
 pub fn Design.new(plan: Plan) -> Design fails PlanProblem {
@@ -90,7 +94,8 @@ pub fn Design.new(plan: Plan) -> Design fails PlanProblem {
 
   plans.validate(plan)
 
-  sharing = sites_by_calendar(plan)
+  links = Links.new(plan)
+  sharing = leads_by_calendar(plan, links)
   var groups = List<Group>(), group_of = List.filled(plan.sites.size, 0)
   for calendar, members in sharing {
     invariant group_of.size == plan.sites.size
@@ -106,7 +111,11 @@ pub fn Design.new(plan: Plan) -> Design fails PlanProblem {
     }
 
     schedules = Schedules.new(calendar)
-    if schedules.count().is_zero() { fail :impossible(plan.sites[members[0]]) }
+    if schedules.count().is_zero() {
+      site = plan.sites[members[0]]
+      if links.link_of.get(site) is some(link) { fail :impossible_link(link) }
+      fail :impossible(site)
+    }
 
     group = Group { calendar, members, standings: standings.by_period(schedules, plan.lookback) }
     prove every at in members { group.is_for(plan, plan.sites[at]) }
@@ -124,14 +133,21 @@ pub fn Design.new(plan: Plan) -> Design fails PlanProblem {
     groups.push(group)
   }
 
-  Design { plan, position_of: plans.site_positions(plan), groups, group_of }
+  Design {
+    plan,
+    position_of: plans.site_positions(plan),
+    groups,
+    group_of: links.lead_of.map(lead => group_of[lead]),
+    lead_of: links.lead_of,
+  }
 }
 
-// Sites are given by their positions in the plan.
-fn sites_by_calendar(plan: Plan) -> Map<Calendar, List<Int>> {
-  proved require plans.is_valid(plan)
-  claim every at in 0..plan.sites.size {
-    any _, members in result { members.has(at) }
+// Leads are given by their positions in the plan. A link's calendar is only made once, since making
+// it for each of the link's sites would take time in proportion to the square of their number.
+fn leads_by_calendar(plan: Plan, links: Links) -> Map<Calendar, List<Int>> {
+  proved require plans.is_valid(plan), links.are_of(plan)
+  claim every lead in links.lead_of {
+    any _, members in result { members.has(lead) }
   }
 
   claim every calendar, members in result {
@@ -142,46 +158,51 @@ fn sites_by_calendar(plan: Plan) -> Map<Calendar, List<Int>> {
   var sharing = Map<Calendar, List<Int>>()
   for at, site in plan.sites {
     invariant every done in 0..at {
-      any _, members in sharing { members.has(done) }
+      any _, members in sharing { members.has(links.lead_of[done]) }
     }
 
     invariant every calendar, members in sharing {
       members.size > 0 and is_shared(calendar, plan, members)
     }
 
-    sharing.get_or_insert(Calendar.new(plan, blackouts, [site]), []).push(at)
+    if links.lead_of[at] != at { continue }
+    calendar = Calendar.new(plan, blackouts, links.sites_with(plan, site))
+    sharing.get_or_insert(calendar, []).push(at)
   }
 
   sharing
 }
 
-// Draws each site's schedule independently, from all that the plan allows it, each equally likely.
-// The same plan and seed give the same schedule.
+// Draws a schedule for each link, and each site that's in none. Each is drawn independently, from
+// all that the plan allows it, each equally likely. The same plan and seed give the same schedule.
 pub fn Design.draw(self, seed: i128) -> Schedule {
   claim is_allowed(@plan, result)
 
-  var schedule = Map.of(@plan.sites, site => (site, List<Treatment>()))
+  var drawn = List.filled(@plan.sites.size, List<Treatment>())
   for position, group in @groups {
-    invariant every site, _ in schedule { @plan.sites.has(site) }
-    invariant every at, site in @plan.sites {
-      if @group_of[at] < position { is_drawn(@plan, site, schedule) }
+    invariant drawn.size == @plan.sites.size
+    invariant every at, lead in @lead_of {
+      if @group_of[at] < position { is_drawn(@plan, lead, drawn) }
     }
 
     schedules = Schedules.new(group.calendar)
     for done, member in group.members {
-      invariant every site, _ in schedule { @plan.sites.has(site) }
-      invariant every at, site in @plan.sites {
-        if @group_of[at] < position or group.members[..done].has(at) {
-          is_drawn(@plan, site, schedule)
+      invariant drawn.size == @plan.sites.size
+      invariant every at, lead in @lead_of {
+        if @group_of[at] < position or group.members[..done].has(lead) {
+          is_drawn(@plan, lead, drawn)
         }
       }
 
       var rng = random.stream(seed, member)
       treatments = schedules.draw(edit rng)
       proof is_among_the_rows(group.calendar, @plan, @plan.sites[member], treatments)
-      schedule[@plan.sites[member]] = treatments
+      drawn[member] = treatments
     }
   }
+
+  var schedule = Schedule()
+  for at, site in @plan.sites { schedule[site] = drawn[@lead_of[at]] }
 
   // So the check never fails. It's cheap, and stays as a second line of defense.
   prove is_allowed(@plan, schedule)

@@ -1,6 +1,9 @@
 import big { Nat }
 import ./src/helpers { Counted, counts_in, row }
-import ./src/model { SmallPlan, allowed_rows, can_be_clean, five_sites, is_clean, roomy_plan }
+import ./src/model {
+  SmallLinks, SmallPlan, allowed_rows, can_be_clean, five_sites, is_clean, roomy_linked_plan,
+  roomy_plan,
+}
 
 fn fortnight() -> Plan {
   Plan {
@@ -18,7 +21,12 @@ fn fortnight() -> Plan {
 fn design_for(plan: Plan) -> Design? {
   stuck = plan.sites.first_where(site => allowed_rows(plan, site).is_empty())
   if stuck is some(site) {
-    expect Design.new(plan) fails :impossible(named) and named == site
+    if plan.links.find_where(link => link.has(site)) is some(link) {
+      expect Design.new(plan) fails :impossible_link(named) and named == link
+    } else {
+      expect Design.new(plan) fails :impossible(named) and named == site
+    }
+
     return none
   }
 
@@ -33,6 +41,27 @@ test "a plan is refused just if it's impossible, and its draws are the model's" 
   schedule = design.draw(seed)
   expect schedule.keys() == five_sites
   for site, treatments in schedule { expect allowed_rows(design.plan, site).has(treatments) }
+}
+
+test "linked sites are drawn alike from the model's schedules, and the others as with no links" (
+  small: SmallPlan,
+  links: SmallLinks,
+  seed: Int,
+) {
+  unlinked = small.plan_at(five_sites)
+  plan = links.added_to(unlinked)
+  schedule = (design_for(plan) else return).draw(seed)
+  expect schedule.keys() == five_sites
+
+  before = Design.new(unlinked).draw(seed)
+  for site, treatments in schedule {
+    expect allowed_rows(plan, site).has(treatments)
+    link = plan.links.first_where(link => link.has(site))
+    expect treatments == if link is some(sites) { schedule[sites[0]] } else { before[site] }
+  }
+
+  reordered = Plan { ..plan, links: plan.links.reversed().map(link => link.sorted()) }
+  expect Design.new(reordered).draw(seed).entry_list() == schedule.entry_list()
 }
 
 test "an invalid plan makes no design" {
@@ -144,8 +173,15 @@ test "every site's exposures are the model's" (small: SmallPlan) {
   expect_model_exposures(small.plan_at(five_sites))
 }
 
+test "linked sites' exposures are the model's" (small: SmallPlan, links: SmallLinks) {
+  expect_model_exposures(links.added_to(small.plan_at(five_sites)))
+}
+
 test "exposures are the model's for every lookback, from none to the whole trial" {
-  expect_model_exposures(roomy_plan(each(Pattern.all), each(0..=8)))
+  pattern = each(Pattern.all)
+  lookback = each(0..=8)
+  expect_model_exposures(roomy_plan(pattern, lookback))
+  expect_model_exposures(roomy_linked_plan(pattern, lookback))
 }
 
 test "the first lookback, a blackout and the lookback after it are excluded" {
@@ -159,8 +195,7 @@ test "the first lookback, a blackout and the lookback after it are excluded" {
   ]
 }
 
-test "a period is excluded just if the model never makes it clean under both" (small: SmallPlan) {
-  plan = small.plan_at(five_sites)
+fn expect_model_exclusions(plan: Plan) {
   design = design_for(plan) else return
   var expected = List<Exclusion>()
   for site in plan.sites {
@@ -183,6 +218,15 @@ test "a period is excluded just if the model never makes it clean under both" (s
   }
 
   expect design.excluded() == expected
+}
+
+test "a period is excluded just if the model never makes it clean under both" (
+  small: SmallPlan,
+  links: SmallLinks,
+) {
+  plan = small.plan_at(five_sites)
+  expect_model_exclusions(plan)
+  expect_model_exclusions(links.added_to(plan))
 }
 
 test "a period isn't excluded for a chance that's merely tiny" {

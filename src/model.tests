@@ -20,6 +20,21 @@ pub data SmallPlan {
   control_runs: SmallLimits,
 }
 
+// For each of up to five sites, which of two links it's in, if any.
+type LinkNumber = Int where 0 <= it <= 1
+pub data SmallLinks { link_of: [LinkNumber?; 5], is_reversed: Bool }
+
+pub fn SmallLinks.added_to(self, plan: Plan) -> Plan {
+  var links: List<List<Text>> = [[], []]
+  for at, site in plan.sites {
+    if @link_of[at] is some(link) {
+      links[link].insert(if @is_reversed { 0 } else { links[link].size }, site)
+    }
+  }
+
+  Plan { ..plan, links: links.filter(link => link.size >= 2) }
+}
+
 // These aren't in alphabetical order, so that sorting them by mistake would show.
 pub const five_sites: List<Text> = ["north", "south", "west", "east", "center"]
 
@@ -64,12 +79,41 @@ pub fn roomy_plan(pattern: Pattern, lookback: Int) -> Plan {
   }
 }
 
+// North and west have different blackouts, center has none of its own, and south is in no link.
+pub fn roomy_linked_plan(pattern: Pattern, lookback: Int) -> Plan {
+  Plan { ..roomy_plan(pattern, lookback), links: [["center", "east"], ["west", "north"]] }
+}
+
 fn run_limits(small: SmallLimits) -> RunLimits {
   shortest = 1 + small.extra_shortest
   RunLimits { shortest, longest: small.spread.map(spread => shortest + spread) }
 }
 
+// Whatever a site is given, those that it's linked to are given too.
 pub fn allowed_rows(plan: Plan, site: Str) -> List<List<Treatment>> {
+  partners = plan.links.filter(link => link.has(site)).flat_map(link => link)
+  own_rows(plan, site).filter(row => partners.all(partner => is_allowed(plan, partner, row)))
+}
+
+// Every whole trial in which each site keeps its own rules, and linked sites are the same.
+pub fn whole_trials(plan: Plan) -> List<List<List<Treatment>>> {
+  var trials: List<List<List<Treatment>>> = [[]]
+  for at, site in plan.sites {
+    rows = own_rows(plan, site)
+    partner = plan.sites[..at].find_where(
+      other => plan.links.any(link => link.has(site) and link.has(other))
+    )
+    trials = trials.flat_map(start => {
+      rows
+        .filter(row => if partner is some(earlier) { start[earlier] == row } else { true })
+        .map(row => start + [row])
+    })
+  }
+
+  trials
+}
+
+pub fn own_rows(plan: Plan, site: Str) -> List<List<Treatment>> {
   List
     .filled_by(1 << plan.periods, bits => {
       List.filled_by(plan.periods, at => if (bits >> at) % 2 == 1 {

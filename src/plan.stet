@@ -62,6 +62,7 @@ pub type PlanProblem =
   | unknown_link_site(Int)
   | linked_twice(Text)
   | impossible(Text)
+  | impossible_link(Int)
 
 PlanProblem is Shown {
   fn text(self) -> Text {
@@ -77,6 +78,8 @@ PlanProblem is Shown {
       :unknown_link_site(at) => "link {at} names a site that isn't in the plan"
       :linked_twice(site) => "the links name the site {site} twice"
       :impossible(site) => "no schedule for {site} keeps both its blackouts and the run limits"
+      :impossible_link(at) =>
+        "no schedule for link {at} keeps all its sites' blackouts and the run limits"
     }
   }
 }

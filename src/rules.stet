@@ -3,6 +3,7 @@
 // The two only share the lookup of a site's blackouts, which is proved.
 
 import ./blackouts { Blackouts }
+import ./links { switching_with }
 import ./plan { Blackout, Plan, Treatment }
 import ./rows { all_rows }
 
@@ -103,8 +104,11 @@ pub spec fn keeps_rules(plan: Plan, site: Str, treatments: [Treatment]) -> Bool 
     and (plan.pattern != :staggered or never_reverts(treatments))
 }
 
-// Lists every schedule that the plan allows a site, once each.
-pub spec fn allowed_rows(plan: Plan, site: Text) -> [[Treatment]] { shared_rows(plan, [site]) }
+// Lists every schedule that the plan allows a site, once each. A linked site's have to suit its
+// whole link.
+pub spec fn allowed_rows(plan: Plan, site: Str) -> [[Treatment]] {
+  shared_rows(plan, switching_with(plan, site))
+}
 
 // Lists the schedules that keep the rules of all these sites.
 pub spec fn shared_rows(plan: Plan, sites: [Text]) -> [[Treatment]] {

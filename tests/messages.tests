@@ -22,6 +22,7 @@ test plan_text {
   :short_link(2)            => "link 2 needs at least two sites"
   :unknown_link_site(2)     => "link 2 names a site that isn't in the plan"
   :linked_twice("north")    => "the links name the site north twice"
+  :impossible_link(2)       => "no schedule for link 2 keeps all its sites' blackouts and the run limits"
   :impossible("north")      => "no schedule for north keeps both its blackouts and the run limits"
 }
 
