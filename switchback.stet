@@ -46,7 +46,12 @@ pub type Interval = comparison.Interval
 // Each site's treatment in each period.
 pub type Schedule = Map<Text, List<Treatment>>
 
-pub type ScheduleProblem = missing_site(Text) | unknown_site(Text) | breach(Text, Breach)
+pub type ScheduleProblem =
+  | missing_site(Text)
+  | unknown_site(Text)
+  | breach(Text, Breach)
+  // Two linked sites, and the first period in which they differ.
+  | broken_link(Text, Text, Int)
 
 ScheduleProblem is Shown {
   fn text(self) -> Text {
@@ -54,6 +59,8 @@ ScheduleProblem is Shown {
       :missing_site(site) => "the schedule leaves out {site}"
       :unknown_site(site) => "the schedule has {site}, which isn't in the plan"
       :breach(site, breach) => "the plan doesn't allow the schedule for {site}: {breach}"
+      :broken_link(one, other, period) =>
+        "{one} and {other} are linked, but differ in period {period}"
     }
   }
 }
@@ -177,6 +184,7 @@ fn leads_by_calendar(plan: Plan, links: Links) -> Map<Calendar, List<Int>> {
 // all that the plan allows it, each equally likely. The same plan and seed give the same schedule.
 pub fn Design.draw(self, seed: i128) -> Schedule {
   claim is_allowed(@plan, result)
+  claim result.keys() == @plan.sites
 
   var drawn = List.filled(@plan.sites.size, List<Treatment>())
   for position, group in @groups {
@@ -225,6 +233,29 @@ pub fn Design.check(self, schedule: Schedule) fails ScheduleProblem {
   for site, _ in schedule {
     if not @position_of.has(site) { fail :unknown_site(site) }
   }
+
+  for link in @plan.links {
+    first = schedule[link[0]]
+    for site in link[1..] {
+      if find_difference(first, schedule[site]) is some(period) {
+        fail :broken_link(link[0], site, period)
+      }
+    }
+  }
+}
+
+fn find_difference(one: [Treatment], other: [Treatment]) -> Int? {
+  require one.size == other.size
+  claim (result is none) == (one == other)
+  claim if result is some(period) {
+    0 <= period < one.size and one[period] != other[period] and one[..period] == other[..period]
+  }
+
+  for period, treatment in one {
+    if other[period] != treatment { return period }
+  }
+
+  none
 }
 
 // Returns, for each of a site's periods, the treatment that it's clean under, or none if it isn't
@@ -481,11 +512,20 @@ pub spec fn agree_where_needed(
   }
 }
 
-// Whether the schedule has just the plan's sites, and each of them keeps the plan's rules.
+// Whether the schedule has just the plan's sites, each of them keeps the plan's rules, and linked
+// sites are the same.
 pub spec fn is_allowed(plan: Plan, schedule: Schedule) -> Bool {
   (every site in plan.sites {
     schedule.get(site) is some(treatments) and rules.keeps_rules(plan, site, treatments)
-  }) and every site, _ in schedule { plan.sites.has(site) }
+  })
+    and (every site, _ in schedule { plan.sites.has(site) })
+    and every link in plan.links { is_kept(link, schedule) }
+}
+
+pub spec fn is_kept(link: [Text], schedule: Schedule) -> Bool {
+  every one in link {
+    every other in link { schedule.get(one) == schedule.get(other) }
+  }
 }
 
 // Why the plan excludes a site's period, or none if it could be clean under both treatments.

@@ -1,8 +1,9 @@
 import big { Nat }
+import random
 import ./src/helpers { Counted, counts_in, row }
 import ./src/model {
-  SmallLinks, SmallPlan, allowed_rows, can_be_clean, five_sites, is_clean, roomy_linked_plan,
-  roomy_plan,
+  SmallLinks, SmallPlan, allowed_rows, can_be_clean, five_sites, is_clean, own_rows,
+  roomy_linked_plan, roomy_plan,
 }
 
 fn fortnight() -> Plan {
@@ -125,6 +126,31 @@ test "a schedule that was edited is checked against the plan" {
   expect design.check(schedule) fails :breach("south", :blackout(5))
   _ = schedule.swap_remove("north")
   expect design.check(schedule) fails :missing_site("north")
+}
+
+test "a schedule is refused just if linked sites differ, when each keeps its own rules" (
+  small: SmallPlan,
+  links: SmallLinks,
+  seed: Int,
+) {
+  plan = links.added_to(small.plan_at(five_sites))
+  design = design_for(plan) else return
+  edited = each(five_sites)
+  var schedule = design.draw(seed), rng = random.new(seed)
+  schedule[edited] = rng.choice(own_rows(plan, edited)) else panic("the plan is possible")
+
+  broken = plan.links.first_where(
+    link => link.any(site => schedule[site] != schedule[link[0]])
+  ) else {
+    design.check(schedule)
+    return
+  }
+
+  expect design.check(schedule) fails :broken_link(one, other, period)
+    and broken.has(one)
+    and broken.has(other)
+    and schedule[one][period] != schedule[other][period]
+    and schedule[one][..period] == schedule[other][..period]
 }
 
 test "clean periods follow the plan's lookback" {

@@ -2,19 +2,7 @@
 
 import math { tau }
 import switchback { Analysis, Blackout, Design, Outcome, Plan, RunLimits, Schedule }
-import ../src/helpers { row }
-
-fn schedule_of(design: Design, rows: [Str]) -> Schedule {
-  Map.of_pairs(List.filled_by(rows.size, at => (design.plan.sites[at], row(rows[at]))))
-}
-
-fn outcomes_from(site: Str, first: Int, values: [F64]) -> List<Outcome> {
-  List.filled_by(values.size, at => Outcome { site, period: first + at, value: values[at] })
-}
-
-fn without(outcomes: [Outcome], site: Str, period: Int) -> List<Outcome> {
-  outcomes.filter(outcome => outcome.site != site or outcome.period != period)
-}
+import ./worked { outcomes_from, schedule_of, without }
 
 // The adjusted effect, and the interval's ends.
 fn figures(analysis: Analysis) -> Text {

@@ -1,8 +1,9 @@
 // The worked cases that links were asked for with, and how links meet blackouts.
 
-import switchback { Blackout, Design, Plan, RunLimits, Treatment }
+import switchback { Blackout, Design, Outcome, Plan, Schedule, RunLimits, Treatment }
 import ../src/helpers { row }
 import ../src/model { whole_trials }
+import ./worked { outcomes_from, schedule_of, without }
 
 fn three_sites(links: List<List<Text>>) -> Plan {
   Plan { sites: ["a", "b", "c"], periods: 3, pattern: :back_and_forth, lookback: 0, links }
@@ -89,4 +90,67 @@ test "a link is refused if its sites' blackouts leave no schedule, though each s
 
   _ = Design.new(plan)
   expect Design.new(Plan { ..plan, links: [["b", "c"]] }) fails :impossible_link(0)
+}
+
+test "a linked site that's missing, or breaks its own rules, is refused for that" {
+  blackouts: List<Blackout> = [Blackout { first: 1, last: 1, site: "c" }]
+  design = Design.new(Plan { ..three_sites([["a", "c"]]), blackouts })
+  expect design.check(schedule_of(design, ["...", "..."])) fails :missing_site("c")
+  expect design.check(schedule_of(design, ["...", "...", ".."])) fails :breach("c", :wrong_length)
+  expect design.check(schedule_of(design, [each(".#.", "..."), "...", ".#."])) fails :breach(
+    "c",
+    :blackout(1),
+  )
+  expect design.check(schedule_of(design, [".#.", "...", "..."])) fails :broken_link("a", "c", 1)
+}
+
+fn two_pairs() -> Design {
+  Design.new(Plan {
+    sites: ["a", "b", "c", "d"],
+    periods: 6,
+    pattern: :staggered,
+    lookback: 1,
+    links: [["a", "c"], ["d", "b"]],
+  })
+}
+
+fn starts() -> Schedule {
+  schedule_of(two_pairs(), ["..####", "....##", "..####", "....##"])
+}
+
+fn waits() -> List<Outcome> {
+  outcomes_from("a", 1, [50.0, 47.0, 41.0, 40.0, 42.0])
+    + outcomes_from("b", 1, [61.0, 60.0, 62.0, 55.0, 52.0])
+    + outcomes_from("c", 1, [54.0, 50.0, 43.0, 45.0, 44.0])
+    + outcomes_from("d", 1, [58.0, 59.0, 57.0, 53.0, 49.0])
+}
+
+test "each linked site counts in the estimate, with its own outcomes" {
+  design = two_pairs()
+  design.check(starts())
+  expect design.excluded().map(one => "{one.site}{one.period}") == ["a0", "b0", "c0", "d0"]
+  for site in design.plan.sites {
+    expect design.exposures(site) is some(found)
+      and "{found[4].control} {found[4].treated}" == "2/7 4/7"
+  }
+
+  estimate = design.estimate(starts(), waits())
+  expect estimate.effect.to_fixed(4) == "-13.9153"
+    and estimate.unbiased_effect.to_fixed(4) == "-9.5783"
+  expect (estimate.included_periods, estimate.treated_periods, estimate.control_periods)
+    == (20, 8, 8)
+}
+
+test "one linked site's outcome never stands in for another's" {
+  outcomes = without(waits(), "c", 4)
+  expect two_pairs().estimate(starts(), outcomes) fails :missing_outcome("c", 4)
+  expect two_pairs().analyze(starts(), outcomes, 1) fails :missing_outcome("c", 4)
+}
+
+test "the check, the estimate and the analysis refuse linked sites that differ" {
+  var schedule = starts()
+  schedule["c"] = row("....##")
+  expect two_pairs().check(schedule) fails :broken_link("a", "c", 2)
+  expect two_pairs().estimate(schedule, waits()) fails :broken_link("a", "c", 2)
+  expect two_pairs().analyze(schedule, waits(), 1) fails :broken_link("a", "c", 2)
 }

@@ -29,9 +29,10 @@ test plan_text {
 fn schedule_text(problem: ScheduleProblem) -> Text { "{problem}" }
 
 test schedule_text {
-  :missing_site("north")         => "the schedule leaves out north"
-  :unknown_site("east")          => "the schedule has east, which isn't in the plan"
-  :breach("north", :blackout(3)) => "the plan doesn't allow the schedule for north: it breaks a blackout in period 3"
+  :missing_site("north")           => "the schedule leaves out north"
+  :broken_link("north", "west", 3) => "north and west are linked, but differ in period 3"
+  :unknown_site("east")            => "the schedule has east, which isn't in the plan"
+  :breach("north", :blackout(3))   => "the plan doesn't allow the schedule for north: it breaks a blackout in period 3"
 }
 
 fn breach_text(breach: Breach) -> Text { "{breach}" }
