@@ -382,7 +382,7 @@ pub fn Design.analyze(
   real = @plan.sites.map(site => schedule.get(site) else panic("a checked schedule has every site"))
   prove identical(real, rows_of(@plan, schedule))
   included = @read_included(real, outcomes)
-  trials = Trials.new(@groups.map(group => group.calendar), @group_of)
+  trials = Trials.new(@groups.map(group => group.calendar), @group_of, @lead_of)
   analysis.analyze(@plan, trials, real, included, seed, options, @excluded())
 }
 

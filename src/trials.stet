@@ -7,18 +7,20 @@ import ./plan { Treatment }
 import ./schedules { Schedules }
 
 // A whole trial needs every site's counts at once, so this holds those of all the calendars.
-pub type Trials { by_calendar: List<Schedules>, calendar_of: List<Int> }
+pub type Trials { by_calendar: List<Schedules>, calendar_of: List<Int>, lead_of: List<Int> }
 
 // `calendar_of` has the position of each site's calendar. Each has to allow some schedule.
-pub fn Trials.new(calendars: [Calendar], calendar_of: [Int]) -> Trials {
-  Trials { by_calendar: calendars.map(calendar => Schedules.new(calendar)), calendar_of }
+// `lead_of` has the position of the site that each follows, which is an earlier one or itself.
+pub fn Trials.new(calendars: [Calendar], calendar_of: [Int], lead_of: [Int]) -> Trials {
+  Trials { by_calendar: calendars.map(calendar => Schedules.new(calendar)), calendar_of, lead_of }
 }
 
 // Returns how many schedules there are, or none if that's more than `most`.
 pub fn Trials.count_up_to(self, most: Int) -> Int? {
   var count = 1
-  for at in @calendar_of {
-    count = try count.checked_mul(try small_count(@by_calendar[at]))
+  for site, lead in @lead_of {
+    if lead != site { continue }
+    count = try count.checked_mul(try small_count(@schedules_at(site)))
     if count > most { return none }
   }
 
@@ -27,20 +29,30 @@ pub fn Trials.count_up_to(self, most: Int) -> Int? {
 
 fn small_count(schedules: Schedules) -> Int? { Int.of(try schedules.count().to_u64()) }
 
-// Each number below the count gives a different schedule. Its digits are the sites' ranks.
+// Each number below the count gives a different schedule. Its digits are the leads' ranks.
 pub fn Trials.numbered(self, number: Size) -> List<List<Treatment>> {
-  var rows = List<List<Treatment>>(), rest = number
-  for at in @calendar_of {
-    schedules = @by_calendar[at]
+  var rest = number
+  @rows_by(schedules => {
     count = small_count(schedules) else panic("a site has no more schedules than the trial")
-    rows.push(schedules.with_rank(Nat.from_u64(u64(rest % count))))
+    rank = rest % count
     rest /= count
+    schedules.with_rank(Nat.from_u64(u64(rank)))
+  })
+}
+
+// Returns one of the schedules, each equally likely.
+pub fn Trials.draw(self, edit rng: Rng) -> List<List<Treatment>> {
+  @rows_by(schedules => schedules.draw(edit rng))
+}
+
+// Chooses each lead's row in turn, and gives it to the sites that follow that lead.
+fn Trials.rows_by(self, choose: fn(Schedules) -> List<Treatment>) -> List<List<Treatment>> {
+  var rows = List<List<Treatment>>()
+  for site, lead in @lead_of {
+    rows.push(if lead == site { choose(@schedules_at(site)) } else { rows[lead] })
   }
 
   rows
 }
 
-// Returns one of the schedules, each equally likely.
-pub fn Trials.draw(self, edit rng: Rng) -> List<List<Treatment>> {
-  @calendar_of.map(at => @by_calendar[at].draw(edit rng))
-}
+fn Trials.schedules_at(self, site: Int) -> read Schedules { @by_calendar[@calendar_of[site]] }

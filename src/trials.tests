@@ -1,6 +1,7 @@
 import random
 import ./blackouts { Blackouts }
-import ./model { allowed_rows }
+import ./links { Links }
+import ./model { whole_trials }
 import ./plan { Blackout, Plan, RunLimits }
 
 // The sites have 4, 2 and 4 schedules.
@@ -14,23 +15,22 @@ const three_sites = Plan {
 }
 
 fn trials_of(plan: Plan) -> Trials {
-  Trials.new(["b", "a"].map(site => Calendar.new(plan, Blackouts.new(plan), [site])), [1, 0, 1])
+  Trials.new(
+    ["b", "a"].map(site => Calendar.new(plan, Blackouts.new(plan), [site])),
+    [1, 0, 1],
+    Links.new(plan).lead_of,
+  )
 }
 
-fn model_trials() -> Set<List<List<Treatment>>> {
-  var trials = Set<List<List<Treatment>>>()
-  for a in allowed_rows(three_sites, "a") {
-    for b in allowed_rows(three_sites, "b") {
-      for c in allowed_rows(three_sites, "c") { trials.add([a, b, c]) }
-    }
-  }
-
-  trials
+// Linking a and c leaves 4 * 2 of the 32.
+fn with_count(is_linked: Bool) -> (Plan, Int) {
+  if is_linked { (Plan { ..three_sites, links: [["c", "a"]] }, 8) } else { (three_sites, 32) }
 }
 
 test "the schedules are counted up to a limit, and including it" {
-  trials = trials_of(three_sites)
-  expect trials.count_up_to(32) == 32 and trials.count_up_to(31) is none
+  (plan, count) = with_count(each(false, true))
+  trials = trials_of(plan)
+  expect trials.count_up_to(count) == count and trials.count_up_to(count - 1) is none
 }
 
 test "a count that outgrows an Int is above any limit" {
@@ -39,15 +39,19 @@ test "a count that outgrows an Int is above any limit" {
 }
 
 test "the numbers give each of the model's schedules once" {
-  trials = trials_of(three_sites)
-  expect Set.of(List.filled_by(32, number => trials.numbered(number))) == model_trials()
+  (plan, count) = with_count(each(false, true))
+  trials = trials_of(plan)
+  expect Set.of(List.filled_by(count, number => trials.numbered(number)))
+    == Set.of(whole_trials(plan))
 }
 
 test "each of the model's schedules is drawn as often" {
-  trials = trials_of(three_sites)
+  (plan, total) = with_count(each(false, true))
+  trials = trials_of(plan)
   var rng = random.new(1), seen = Map<List<List<Treatment>>, Int>()
-  for _ in 0..6400 { seen.increment(trials.draw(edit rng)) }
+  for _ in 0..200 * total { seen.increment(trials.draw(edit rng)) }
 
   // Each is expected 200 times, with a standard deviation of 14.
-  expect Set.of(seen.keys()) == model_trials() and seen.all((_, count) => 145 <= count <= 255)
+  expect Set.of(seen.keys()) == Set.of(whole_trials(plan))
+    and seen.all((_, count) => 145 <= count <= 255)
 }

@@ -87,6 +87,33 @@ test "with no effect and four redraws, each p-value is as likely, even from the 
   expect seen.all((_, count) => 150 <= count <= 250)
 }
 
+// Linked sites' outcomes often move together. Redraws that took them for independent evidence would
+// make the real effect look extreme far too often.
+test "with no effect and four redraws, each p-value is as likely when linked sites move together" {
+  links: List<List<Text>> = [["a", "c", "e", "g"], ["h", "f", "d", "b"]]
+  design = Design.new(Plan {
+    sites: links.flat_map(link => link).sorted(),
+    periods: 30,
+    pattern: :back_and_forth,
+    lookback: 0,
+    links,
+  })
+
+  outcomes = untouched_outcomes(Plan { ..design.plan, sites: ["a", "b"] }, 1).flat_map(outcome => {
+    links[Int(outcome.site == "b")].map(site => Outcome { ..outcome, site })
+  })
+
+  var seen = Map<Text, Int>()
+  for seed in 0..1000 {
+    analysis = design.analyze(design.draw(seed), outcomes, seed, cycle: 2, redraws: 4)
+    seen.increment(analysis.p_value.to_fixed(3))
+  }
+
+  // Each is expected 200 times, with a standard deviation of 13.
+  expect seen.keys().sorted() == ["0.200", "0.400", "0.600", "0.800", "1.000"]
+  expect seen.all((_, count) => 150 <= count <= 250)
+}
+
 test "with no effect, small p-values stay rare when many redraws are inseparable" {
   design = two_sites(:staggered)
   outcomes = untouched_outcomes(design.plan, 1)

@@ -154,3 +154,16 @@ test "the check, the estimate and the analysis refuse linked sites that differ" 
   expect two_pairs().estimate(schedule, waits()) fails :broken_link("a", "c", 2)
   expect two_pairs().analyze(schedule, waits(), 1) fails :broken_link("a", "c", 2)
 }
+
+test "an analysis compares just the schedules that keep the links" {
+  // Each link has 7 starts.
+  expect two_pairs().analyze(starts(), waits(), 1, redraws: 49).is_exhaustive
+  expect not two_pairs().analyze(starts(), waits(), 1, redraws: 48).is_exhaustive
+}
+
+test "the order of the links, and of their sites, changes no analysis" {
+  reordered = Design.new(Plan { ..two_pairs().plan, links: [["b", "d"], ["c", "a"]] })
+  (seed, redraws) = (each(0..5), each(20, 999))
+  expect reordered.analyze(starts(), waits(), seed, none, redraws)
+    == two_pairs().analyze(starts(), waits(), seed, none, redraws)
+}

@@ -2,8 +2,8 @@
 // column for each level, and fits the effect by making those columns orthogonal.
 
 import random
-import switchback { Design, Outcome, Pattern, Plan, Schedule, Treatment }
-import ../src/model { SmallPlan, allowed_rows, five_sites, is_clean }
+import switchback { Blackout, Design, Outcome, Pattern, Plan, Schedule, Treatment }
+import ../src/model { SmallLinks, SmallPlan, allowed_rows, five_sites, is_clean, whole_trials }
 
 type Cycle = Int where 1 <= it <= 4
 type Percent = Int where 1 <= it <= 99
@@ -33,16 +33,6 @@ fn included_in(plan: Plan, schedule: Schedule, outcomes: [Outcome]) -> List<Incl
       share: F64(recent.count(given => given == :treated)) / F64(recent.size),
     }
   })
-}
-
-fn whole_trials(plan: Plan) -> List<List<List<Treatment>>> {
-  var trials: List<List<List<Treatment>>> = [[]]
-  for site in plan.sites {
-    rows = allowed_rows(plan, site)
-    trials = trials.flat_map(start => rows.map(row => start + [row]))
-  }
-
-  trials
 }
 
 fn dot(a: [F64], b: [F64]) -> F64 {
@@ -165,7 +155,11 @@ fn expect_model_analysis(plan: Plan, cycle: Int?, confidence: Int, seed: Int) {
   expect analysis.excluded == design.excluded()
 
   var count = 1
-  for site in plan.sites { count *= allowed_rows(plan, site).size }
+  for link in plan.links { count *= allowed_rows(plan, link[0]).size }
+  for site in plan.sites {
+    if not plan.links.any(link => link.has(site)) { count *= allowed_rows(plan, site).size }
+  }
+
   expect analysis.is_exhaustive == (count <= most_schedules)
   if count > most_schedules { return }
 
@@ -191,6 +185,18 @@ test "an analysis is the model's" (
   expect_model_analysis(plan, cycle, confidence, seed)
 }
 
+test "an analysis with links is the model's" (
+  small: SmallPlan,
+  links: SmallLinks,
+  cycle: Cycle?,
+  confidence: Percent,
+  seed: Int,
+) {
+  plan = links.added_to(small.plan_at(five_sites[..each(3, 4)]))
+  if plan.sites.any(site => allowed_rows(plan, site).is_empty()) { return }
+  expect_model_analysis(plan, cycle, confidence, seed)
+}
+
 // Generated plans are often too tight to be separable, and these aren't.
 test "an analysis is the model's, with more sites than levels or fewer" {
   (sites, periods, pattern) = each(
@@ -203,4 +209,19 @@ test "an analysis is the model's, with more sites than levels or fewer" {
   plan = Plan { sites: five_sites[..sites], periods, pattern, lookback: each(0..=2) }
   cycle = each(none, some(1), some(3))
   for seed, confidence in [10, 50, 80, 95] { expect_model_analysis(plan, cycle, confidence, seed) }
+}
+
+test "an analysis is the model's, with links of each size and a blackout in one" {
+  (periods, pattern) = each((4, Pattern.back_and_forth), (6, :staggered))
+  plan = Plan {
+    sites: ["a", "b", "c", "d"],
+    periods,
+    pattern,
+    lookback: each(0, 1),
+    blackouts: [Blackout { first: 0, last: 0, site: "c" }],
+    links: each([["a", "c"], ["d", "b"]], [["d", "c", "b"]], [["c", "b"]], [["a", "b", "c", "d"]]),
+  }
+
+  cycle = each(none, some(2))
+  for seed, confidence in [50, 80, 95] { expect_model_analysis(plan, cycle, confidence, seed) }
 }

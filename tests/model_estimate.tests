@@ -2,7 +2,9 @@
 
 import random
 import switchback { Design, Outcome, Pattern, Plan, Schedule, Treatment }
-import ../src/model { SmallPlan, allowed_rows, five_sites, is_clean, roomy_plan }
+import ../src/model {
+  SmallLinks, SmallPlan, allowed_rows, five_sites, is_clean, roomy_linked_plan, roomy_plan,
+}
 
 // A clean, included period's outcome, and one over its chance.
 data Weighted { outcome: F64, weight: F64 }
@@ -105,6 +107,14 @@ test "an estimate is the model's" (small: SmallPlan, seed: Int) {
 
 test "an estimate is the model's when the sites have different chances" {
   expect_model_estimate(roomy_plan(each(Pattern.all), each(0..4)), each(0..5))
+}
+
+test "an estimate with links is the model's" (small: SmallPlan, links: SmallLinks, seed: Int) {
+  expect_model_estimate(links.added_to(small.plan_at(five_sites)), seed)
+}
+
+test "an estimate is the model's when linked sites have different blackouts" {
+  expect_model_estimate(roomy_linked_plan(each(Pattern.all), each(0..4)), each(0..5))
 }
 
 test "no excluded period's outcome reaches the estimate, at any site" {
