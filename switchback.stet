@@ -11,7 +11,7 @@ import ./src/calendar { Calendar }
 import ./src/clean
 import ./src/comparison
 import ./src/exposure
-import ./src/links { Links, are_leads, switching_with }
+import ./src/links { Links, are_leads, linked_sites_have_one_lead, switching_with }
 import ./src/outcomes as observations
 import ./src/plan as plans
 import ./src/readings { Reading }
@@ -210,7 +210,14 @@ pub fn Design.draw(self, seed: i128) -> Schedule {
   }
 
   var schedule = Schedule()
-  for at, site in @plan.sites { schedule[site] = drawn[@lead_of[at]] }
+  for at, site in @plan.sites {
+    invariant schedule.keys() == @plan.sites[..at]
+    invariant every done in 0..at { schedule.get(@plan.sites[done]) == drawn[@lead_of[done]] }
+
+    schedule[site] = drawn[@lead_of[at]]
+  }
+
+  proof following_leads_is_allowed(@plan, @lead_of, drawn, schedule)
 
   // So the check never fails. It's cheap, and stays as a second line of defense.
   prove is_allowed(@plan, schedule)
@@ -234,12 +241,18 @@ pub fn Design.check(self, schedule: Schedule) fails ScheduleProblem {
     if not @position_of.has(site) { fail :unknown_site(site) }
   }
 
-  for link in @plan.links {
-    first = schedule[link[0]]
-    for site in link[1..] {
-      if find_difference(first, schedule[site]) is some(period) {
-        fail :broken_link(link[0], site, period)
-      }
+  for link in @plan.links { check_link(link, schedule) }
+}
+
+fn check_link(link: [Text], schedule: Schedule) fails ScheduleProblem {
+  proved require link.size >= 1
+  proved require every site in link { schedule.has(site) }
+  claim succeeds == is_kept(link, schedule)
+
+  first = schedule[link[0]]
+  for site in link[1..] {
+    if find_difference(first, schedule[site]) is some(period) {
+      fail :broken_link(link[0], site, period)
     }
   }
 }
@@ -523,6 +536,8 @@ pub spec fn is_allowed(plan: Plan, schedule: Schedule) -> Bool {
 }
 
 pub spec fn is_kept(link: [Text], schedule: Schedule) -> Bool {
+  opaque
+
   every one in link {
     every other in link { schedule.get(one) == schedule.get(other) }
   }

@@ -14,19 +14,49 @@ pub fn Links.new(plan: Plan) -> Links {
   proved require is_valid(plan)
   claim result.are_of(plan)
 
-  var link_of = Map<Text, Int>()
-  for at, link in plan.links {
-    for site in link { link_of[site] = at }
-  }
-
+  link_of = link_positions(plan)
   var lead_by_link = Map<Int, Int>(), lead_of = List<Int>()
   for at, site in plan.sites {
-    lead_of.push(
-      if link_of.get(site) is some(link) { lead_by_link.get_or_insert(link, at) } else { at }
-    )
+    invariant lead_of.size == at and every done, lead in lead_of { is_lead(plan, lead, done) }
+    invariant every link, lead in lead_by_link {
+      0 <= lead < at and link_of.get(plan.sites[lead]) == link and is_lead(plan, lead, lead)
+    }
+
+    invariant every done in 0..at {
+      if link_of.get(plan.sites[done]) is some(link) { lead_by_link.has(link) }
+    }
+
+    prove every other in plan.sites {
+      (switching_with(plan, other) == switching_with(plan, site))
+        == (other == site or (link_of.has(site) and link_of.get(other) == link_of.get(site)))
+    }
+
+    lead = if link_of.get(site) is some(link) { lead_by_link.get_or_insert(link, at) } else { at }
+    lead_of.push(lead)
   }
 
   Links { link_of, lead_of }
+}
+
+fn link_positions(plan: Plan) -> Map<Text, Int> {
+  proved require is_valid(plan)
+  claim are_link_positions(result, plan.links)
+
+  var link_of = Map<Text, Int>()
+  for at, link in plan.links {
+    invariant are_link_positions(link_of, plan.links[..at])
+
+    spec before = link_of
+    for done, site in link {
+      invariant every name: Text {
+        link_of.get(name) == if link[..done].has(name) { some(at) } else { before.get(name) }
+      }
+
+      link_of[site] = at
+    }
+  }
+
+  link_of
 }
 
 // Returns the sites that share this one's schedule, including itself.
@@ -45,18 +75,43 @@ pub spec fn switching_with(plan: Plan, site: Str) -> [Text] {
 }
 
 pub spec fn Links.are_of(self, plan: Plan) -> Bool {
-  (every site: Text {
-    @link_of.get(site) == plan.links.find_where(link => link.has(site))
-  }) and are_leads(@lead_of, plan)
+  are_link_positions(@link_of, plan.links) and are_leads(@lead_of, plan)
 }
 
-// Whether each site's lead is the first in the plan that switches with it.
+spec fn are_link_positions(link_of: Map<Text, Int>, links: [List<Text>]) -> Bool {
+  (every site, at in link_of { 0 <= at < links.size and links[at].has(site) })
+    and every at, link in links {
+      every site in link { link_of.get(site) == at }
+    }
+}
+
 pub spec fn are_leads(lead_of: [Int], plan: Plan) -> Bool {
-  lead_of.size == plan.sites.size and every at, lead in lead_of {
-    0 <= lead <= at
-      and switching_with(plan, plan.sites[lead]) == switching_with(plan, plan.sites[at])
-      and every earlier in 0..lead {
-        switching_with(plan, plan.sites[earlier]) != switching_with(plan, plan.sites[at])
-      }
-  }
+  lead_of.size == plan.sites.size and every at, lead in lead_of { is_lead(plan, lead, at) }
+}
+
+// Whether `lead` is the position of the first site in the plan that switches with the one at `at`.
+spec fn is_lead(plan: Plan, lead: Int, at: Int) -> Bool {
+  opaque
+
+  0 <= lead <= at < plan.sites.size
+    and switching_with(plan, plan.sites[lead]) == switching_with(plan, plan.sites[at])
+    and every earlier in 0..lead {
+      switching_with(plan, plan.sites[earlier]) != switching_with(plan, plan.sites[at])
+    }
+}
+
+pub proof fn linked_sites_have_one_lead(
+  plan: Plan,
+  lead_of: [Int],
+  link: [Text],
+  one: Int,
+  other: Int,
+) {
+  require is_valid(plan), are_leads(lead_of, plan), plan.links.has(link)
+  require 0 <= one < plan.sites.size, 0 <= other < plan.sites.size
+  require link.has(plan.sites[one]), link.has(plan.sites[other])
+  claim lead_of[one] == lead_of[other]
+
+  prove switching_with(plan, plan.sites[one]) == link
+  prove switching_with(plan, plan.sites[other]) == link
 }

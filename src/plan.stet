@@ -123,8 +123,20 @@ fn validate_links(links: [List<Text>], sites: Set<Text>) fails PlanProblem {
 
   var linked = Set<Text>()
   for at, link in links {
+    invariant are_apart(links[..at])
+    invariant every name: Text { linked.has(name) == is_in_a_link(links[..at], name) }
+
     if link.size < 2 { fail :short_link(at) }
-    for site in link {
+    for done, site in link {
+      invariant are_distinct(link[..done])
+      invariant every name in link[..done] {
+        sites.has(name) and not is_in_a_link(links[..at], name)
+      }
+
+      invariant every name: Text {
+        linked.has(name) == (is_in_a_link(links[..at], name) or link[..done].has(name))
+      }
+
       if not sites.has(site) { fail :unknown_link_site(at) }
       if linked.has(site) { fail :linked_twice(site) }
       linked.add(site)
@@ -173,11 +185,17 @@ spec fn are_distinct(sites: [Text]) -> Bool {
 
 // Whether no site is named twice, in one link or in two.
 spec fn are_apart(links: [List<Text>]) -> Bool {
+  opaque
+
   every later, link in links {
     are_distinct(link) and every earlier in 0..later {
       every site in link { not links[earlier].has(site) }
     }
   }
+}
+
+spec fn is_in_a_link(links: [List<Text>], site: Str) -> Bool {
+  any link in links { link.has(site) }
 }
 
 spec fn allows_some_run(limits: RunLimits) -> Bool {

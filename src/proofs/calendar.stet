@@ -3,7 +3,7 @@
 part of calendar
 
 proof fn has_the_shared_rows(calendar: Calendar, plan: Plan, sites: [Text]) {
-  require calendar.is_for(plan, sites)
+  require calendar.is_for(plan, sites), sites.size >= 1
   claim calendar.rows() == shared_rows(plan, sites)
 
   prove every row in all_rows(plan.periods) {
@@ -14,7 +14,7 @@ proof fn has_the_shared_rows(calendar: Calendar, plan: Plan, sites: [Text]) {
 }
 
 pub proof fn Calendar.allows_just_the_rules(self, plan: Plan, sites: [Text], row: [Treatment]) {
-  require @is_for(plan, sites), row.size == @periods
+  require @is_for(plan, sites), sites.size >= 1, row.size == @periods
   claim @allows(0, row) == suits_all(plan, sites, row)
 
   if @allows(0, row) {

@@ -17,6 +17,32 @@ proof fn is_among_the_rows(calendar: Calendar, plan: Plan, site: Str, row: [Trea
   prove calendar.rows().has(row)
 }
 
+proof fn following_leads_is_allowed(
+  plan: Plan,
+  lead_of: [Int],
+  drawn: [List<Treatment>],
+  schedule: Schedule,
+) {
+  require plans.is_valid(plan), are_leads(lead_of, plan), drawn.size == plan.sites.size
+  require every lead in lead_of { is_drawn(plan, lead, drawn) }
+  require schedule.keys() == plan.sites
+  require every at, site in plan.sites { schedule.get(site) == drawn[lead_of[at]] }
+  claim is_allowed(plan, schedule)
+
+  prove every at, site in plan.sites { rules.keeps_rules(plan, site, drawn[lead_of[at]]) }
+  prove every link in plan.links { is_kept(link, schedule) } by {
+    prove every one in 0..plan.sites.size {
+      every other in 0..plan.sites.size {
+        if link.has(plan.sites[one]) and link.has(plan.sites[other]) {
+          lead_of[one] == lead_of[other]
+        }
+      }
+    } by {
+      linked_sites_have_one_lead(plan, lead_of, link, one, other)
+    }
+  }
+}
+
 // What a site's standings say is what its allowed schedules do.
 proof fn standings_decide(design: Design, at: Int, schedule: Schedule, outcomes: [Outcome]) {
   require 0 <= at < design.plan.sites.size
