@@ -105,7 +105,6 @@ pub fn Design.new(plan: Plan) -> Design fails PlanProblem {
   sharing = leads_by_calendar(plan, links)
   var groups = List<Group>(), group_of = List.filled(plan.sites.size, 0)
   for calendar, members in sharing {
-    invariant group_of.size == plan.sites.size
     invariant every made in groups { is_shared(made.calendar, plan, made.members) }
     invariant every done, sites in sharing {
       if not _rest.has(done) {
@@ -125,11 +124,9 @@ pub fn Design.new(plan: Plan) -> Design fails PlanProblem {
     }
 
     group = Group { calendar, members, standings: standings.by_period(schedules, plan.lookback) }
-    prove every at in members { group.is_for(plan, plan.sites[at]) }
 
     spec before = group_of
     for at, member in members {
-      invariant group_of.size == before.size
       invariant every site, position in group_of {
         position == if members[..at].has(site) { groups.size } else { before[site] }
       }
@@ -188,14 +185,12 @@ pub fn Design.draw(self, seed: i128) -> Schedule {
 
   var drawn = List.filled(@plan.sites.size, List<Treatment>())
   for position, group in @groups {
-    invariant drawn.size == @plan.sites.size
     invariant every at, lead in @lead_of {
       if @group_of[at] < position { is_drawn(@plan, lead, drawn) }
     }
 
     schedules = Schedules.new(group.calendar)
     for done, member in group.members {
-      invariant drawn.size == @plan.sites.size
       invariant every at, lead in @lead_of {
         if @group_of[at] < position or group.members[..done].has(lead) {
           is_drawn(@plan, lead, drawn)

@@ -44,8 +44,6 @@ fn link_positions(plan: Plan) -> Map<Text, Int> {
 
   var link_of = Map<Text, Int>()
   for at, link in plan.links {
-    invariant are_link_positions(link_of, plan.links[..at])
-
     spec before = link_of
     for done, site in link {
       invariant every name: Text {
@@ -111,7 +109,4 @@ pub proof fn linked_sites_have_one_lead(
   require 0 <= one < plan.sites.size, 0 <= other < plan.sites.size
   require link.has(plan.sites[one]), link.has(plan.sites[other])
   claim lead_of[one] == lead_of[other]
-
-  prove switching_with(plan, plan.sites[one]) == link
-  prove switching_with(plan, plan.sites[other]) == link
 }

@@ -123,7 +123,6 @@ fn validate_links(links: [List<Text>], sites: Set<Text>) fails PlanProblem {
 
   var linked = Set<Text>()
   for at, link in links {
-    invariant are_apart(links[..at])
     invariant every name: Text { linked.has(name) == is_in_a_link(links[..at], name) }
 
     if link.size < 2 { fail :short_link(at) }

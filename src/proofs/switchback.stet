@@ -29,7 +29,6 @@ proof fn following_leads_is_allowed(
   require every at, site in plan.sites { schedule.get(site) == drawn[lead_of[at]] }
   claim is_allowed(plan, schedule)
 
-  prove every at, site in plan.sites { rules.keeps_rules(plan, site, drawn[lead_of[at]]) }
   prove every link in plan.links { is_kept(link, schedule) } by {
     prove every one in 0..plan.sites.size {
       every other in 0..plan.sites.size {
