@@ -1,7 +1,7 @@
 // What has to hold on average over the draws, which no single schedule can show.
 
 import switchback { Blackout, Design, Outcome, Plan, RunLimits, Schedule, Treatment }
-import ../src/model { SmallPlan, allowed_rows, can_be_clean, is_clean }
+import ../src/model { SmallPlan, allowed_rows, can_be_clean, is_clean, whole_trials }
 
 // The effect differs by site and period, so that a wrong weight or a wrong exclusion would show.
 fn true_effect(site: Str, period: Int) -> F64 {
@@ -44,20 +44,14 @@ fn expect_unbiased(plan: Plan) {
   if effects.is_empty() { return }
 
   design = Design.new(plan)
-  south_rows = allowed_rows(plan, "south")
   var estimates = List<F64>()
-  for north in allowed_rows(plan, "north") {
-    for south in south_rows {
-      schedule: Schedule = Map.of_pairs([("north", north), ("south", south)])
-      estimates.push(
-        design.estimate(
-          schedule,
-          observe(plan, schedule),
-        ).unbiased_effect catch :one_sided(effect) {
-          effect
-        }
-      )
-    }
+  for rows in whole_trials(plan) {
+    schedule: Schedule = Map.of_pairs([("north", rows[0]), ("south", rows[1])])
+    estimates.push(
+      design.estimate(schedule, observe(plan, schedule)).unbiased_effect catch :one_sided(effect) {
+        effect
+      }
+    )
   }
 
   expect (mean(estimates) - mean(effects)).abs() < 1e-9
@@ -72,6 +66,10 @@ fn mean(values: [F64]) -> F64 {
 test "over all schedules, unbiased_effect averages to the true effect" (small: SmallPlan) {
   set_time_limit(120s)
   expect_unbiased(small.plan())
+}
+
+test "it does so when the sites are linked, whatever their own blackouts" (small: SmallPlan) {
+  expect_unbiased(Plan { ..small.plan(), links: [["south", "north"]] })
 }
 
 test "it does so with blackouts, run limits and a lingering effect together" {
