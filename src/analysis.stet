@@ -56,7 +56,7 @@ pub fn Options.new(cycle: Int?, redraws: Int, confidence: Int) -> Options fails 
 // own.
 pub fn Options.levels(self, plan: Plan) -> Int { min(@cycle else plan.periods, plan.periods) }
 
-// Design.draw gives each site the stream of its position. Using none of those keeps the redraws
+// Design.draw gives each lead the stream of its position. Using none of those keeps the redraws
 // independent of the real schedule, even if both are made from one seed.
 const redraw_stream = -1
 

@@ -18,7 +18,8 @@ pub type Pattern = back_and_forth | staggered
 // before, which is control if the blackout begins with the trial.
 pub type BlackoutKind = no_treatment | no_switching
 
-// Covers the periods from first to last, including both. With no site, it covers every site.
+// Covers the periods from first to last, including both. With no site, it covers every site. The
+// sites that are linked to one that it covers have to keep it too.
 pub data Blackout { first: Int, last: Int, site: Text? = none, kind: BlackoutKind = :no_treatment }
 
 pub fn Blackout.applies_to(self, site: Str) -> Bool {
