@@ -1,9 +1,7 @@
 # Notes
 
 ## Open questions about the spec
-It has an answer for now, which the owner may want to change.
-
-- **What if only some of a link's sites have a blackout?** The ticket doesn't say. Rules 1 and 11 can only both hold if the whole link keeps it, so it does, and the plan isn't refused for that. A site can then lose periods from the estimate to another site's blackout, and they're listed as excluded.
+None.
 
 ## Rules that must always hold
 1. No schedule breaks a blackout.
@@ -32,7 +30,7 @@ It has an answer for now, which the owner may want to change.
 - Only a seed's low 64 bits count, so seeds that differ by a multiple of 2^64 give the same schedule.
 
 ### Links
-- A link's schedules are those that keep the blackouts of all its sites. Its sites' chances and exclusions come from those, and a plan is refused if a link has none.
+- A whole link keeps the blackouts of any of its sites, so its schedules are those that keep them all. Its sites' chances and exclusions come from those, and a plan is refused if a link has none. A site can lose periods from the estimate to another site's blackout, and they're listed as excluded.
 - A link's draw depends on the position of whichever of its sites comes first in the plan. The order of the links, and of the sites within one, changes no draw and no analysis.
 - A site that's in no link draws the same from a seed, however the others are linked.
 - A draw gives every site its own entry, in the plan's order. Linked sites keep their own outcomes and levels, each counts as much as any other site, and one's outcome never stands in for another's.
