@@ -34,8 +34,12 @@ pub fn Blackouts.at(self, sites: [Text]) -> List<Blackout> {
   found
 }
 
+// This can't call Blackout.applies_to, which is ordinary code. A caller's proof couldn't show that
+// a site's name is short enough to pass to it.
 pub spec fn applies_to_any(blackout: Blackout, sites: [Text]) -> Bool {
-  any site in sites { blackout.applies_to(site) }
+  any site in sites {
+    blackout.site is none or (blackout.site is some(name) and name == site)
+  }
 }
 
 // Whether each of the plan's blackouts is under the site that it names, and there are no others.

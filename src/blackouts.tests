@@ -14,4 +14,8 @@ test "a site has the blackouts that name it or no site, even if its name is empt
   expect blackouts.at([""]) == [shared, unnamed]
   expect blackouts.at(["south"]) == [shared]
   expect blackouts.at(["south", "", "north"]) == [shared, unnamed, own]
+
+  site = each("north", "", "south")
+  expect [shared, own, unnamed].filter(blackout => blackout.applies_to(site))
+    == blackouts.at([site])
 }
