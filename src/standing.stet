@@ -40,6 +40,13 @@ pub fn standing_of(exposure: Exposure) -> Standing {
       and identical(chances.treated, exposure.treated.to_float())
   }
 
+  // to_float may panic, so this is only easy to prove here, where it has just returned.
+  claim if result is :included(chances) {
+    Exposure { control, treated } = exposure
+    is_rounded(chances.control, control.ways().value(), control.out_of().value())
+      and is_rounded(chances.treated, treated.ways().value(), treated.out_of().value())
+  }
+
   match (exposure.control.is_zero(), exposure.treated.is_zero()) {
     (true, true) => :excluded(:never_clean)
     (true, false) => :excluded(:never_clean_control)
@@ -131,6 +138,8 @@ pub spec fn is_right(standing: Standing, rows: [[Treatment]], period: Int, lookb
 
 // Whether the float is what to_float gives for this fraction.
 spec fn is_rounded(float: F64, ways: Int, out_of: Int) -> Bool {
+  opaque
+
   any chance: Chance {
     chance.ways().value() == ways
       and chance.out_of().value() == out_of
