@@ -15,7 +15,7 @@ import ./src/links { Links, are_leads, linked_sites_have_one_lead, switching_wit
 import ./src/outcomes as observations
 import ./src/plan as plans
 import ./src/readings { Reading }
-import ./src/rows { each_row_is_listed_once }
+import ./src/rows { all_rows, each_row_is_listed_once }
 import ./src/rules
 import ./src/schedules { Schedules }
 import ./src/standing as standings { Standing }

@@ -14,6 +14,9 @@ proof fn is_among_the_rows(calendar: Calendar, plan: Plan, site: Str, row: [Trea
   claim rules.suits_all(plan, switching_with(plan, site), row)
 
   each_row_is_listed_once(row)
+
+  // Without these steps, some callers only find the proof by a long search.
+  prove all_rows(calendar.periods).has(row)
   prove calendar.rows().has(row)
 }
 
