@@ -139,6 +139,54 @@ test "six sites over two weeks of hours find an effect that builds over the look
   expect analysis.compared_schedules == 1000 and not analysis.is_exhaustive
 }
 
+test "a staggered trial's trend isn't taken for its effect, whatever the cycle" {
+  design = Design.new(Plan { sites: ["a", "b"], periods: 6, pattern: :staggered, lookback: 0 })
+  schedule = schedule_of(design, ["..####", "....##"])
+  outcomes = outcomes_from("a", 0, [100.0, 110.0, 115.0, 125.0, 135.0, 145.0])
+    + outcomes_from("b", 0, [100.0, 110.0, 120.0, 130.0, 135.0, 145.0])
+
+  cycle = each(none, some(1), some(2), some(3))
+  analysis = design.analyze(schedule, outcomes, 1, cycle, confidence: 80)
+  expect is_all_near(analysis, -5.0) and analysis.p_value == 2.0 / 40.0
+  expect analysis.compared_schedules == 40 and analysis.is_exhaustive
+  expect design.analyze(schedule, outcomes, 1, cycle: 0, confidence: 80) fails :bad_cycle
+}
+
+test "staggered sites' levels and their trend are allowed for with a cycle too" {
+  analysis = wards().analyze(starts(), waits(), 1, cycle: 2)
+  expect figures(analysis) == "-22.4026 -28.9880 -17.0041" and analysis.p_value == 2.0 / 252.0
+}
+
+test "staggered sites that start together are inseparable even with a cycle, but get an estimate" {
+  apart = Plan { sites: ["a", "b"], periods: 6, pattern: :staggered, lookback: 0 }
+  plan = each(Plan { ..apart, links: [["a", "b"]] }, apart, Plan { ..apart, sites: ["a"] })
+  design = Design.new(plan)
+  schedule = schedule_of(design, plan.sites.map(_ => "...###"))
+  outcomes =
+    plan.sites.flat_map(site => outcomes_from(site, 0, [100.0, 110.0, 120.0, 125.0, 135.0, 145.0]))
+
+  expect design.analyze(schedule, outcomes, 1, cycle: 2) fails :inseparable
+  expect design.estimate(schedule, outcomes).effect.to_fixed(4) == "22.2973"
+}
+
+test "twelve staggered sites with a trend and a weekly cycle find the effect" {
+  sites = List.filled_by(12, at => "site {at}")
+  design = Design.new(Plan { sites, periods: 56, pattern: :staggered, lookback: 1 })
+  schedule = design.draw(1)
+  var outcomes = List<Outcome>()
+  for site, treatments in schedule {
+    for period, treatment in treatments {
+      var value = 100.0 + F64(period) / 2.0
+      if treatment == :treated { value -= 2.5 }
+      if period > 0 and treatments[period - 1] == :treated { value -= 2.5 }
+      outcomes.push(Outcome { site, period, value })
+    }
+  }
+
+  analysis = design.analyze(schedule, outcomes, 2, cycle: 7)
+  expect is_all_near(analysis, -5.0) and analysis.p_value == 1.0 / 1000.0
+}
+
 test "options that are out of range are refused" {
   expect wards().analyze(starts(), waits(), 1, cycle: each(0, -1)) fails :bad_cycle
   expect wards().analyze(starts(), waits(), 1, redraws: each(0, -1)) fails :bad_redraws
