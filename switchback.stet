@@ -489,6 +489,24 @@ pub proof fn unclean_outcomes_keep_the_adjusted_effect(
   }
 }
 
+// In a staggered trial, any cycle that's accepted gives the same analysis as none.
+pub proof fn a_cycle_changes_no_staggered_analysis(
+  design: Design,
+  schedule: Schedule,
+  outcomes: [Outcome],
+  seed: i128,
+  cycle: Int,
+  redraws: Int,
+  confidence: Int,
+) {
+  require design.plan.pattern == :staggered
+  claim if design.analyze(schedule, outcomes, seed, cycle, redraws, confidence) returns first {
+    if design.analyze(schedule, outcomes, seed, none, redraws, confidence) returns second {
+      identical(first, second)
+    }
+  }
+}
+
 pub spec fn agree_where_included(plan: Plan, one: [Outcome], other: [Outcome]) -> Bool {
   every site in plan.sites {
     every period in 0..plan.periods {
