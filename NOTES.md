@@ -15,6 +15,8 @@ None.
 9. An unclean period's outcome never moves the adjusted effect, and an excluded period's moves nothing.
 10. Adding a constant to all of one site's outcomes, or to all that share a period's level, changes the analysis only by rounding.
 11. Linked sites have the same treatment in every period of every draw.
+12. In a staggered trial, adding a constant to all of one period's outcomes changes the analysis only by rounding, whatever the cycle.
+13. A program that uses the package as README.md says can be proved and released.
 
 ## Other rules that a user would notice
 ### Plans and draws
@@ -46,7 +48,9 @@ None.
 - If no included period was clean under one of the treatments, `estimate` fails with `:one_sided`, which holds what `unbiased_effect` would have been.
 
 ### The analysis
-- The adjusted effect is the least-squares fit of "outcome = the site's level + the period's level + the effect, if treated" to the included, clean periods, each weighted by one over its chance. All sites share the periods' levels, and so do periods whose numbers differ by a multiple of the cycle.
+- The adjusted effect is the least-squares fit of "outcome = the site's level + the period's level + the effect, if treated" to the included, clean periods, each weighted by one over its chance. All sites share the periods' levels. In a back-and-forth trial, so do periods whose numbers differ by a multiple of the cycle.
+- In a staggered trial every period has its own level. A cycle of 1 or more gives exactly what no cycle gives, refusals included, and one below 1 is still refused.
+- A staggered trial with one site, or with all its sites in one link, is always inseparable. Its plan is accepted, and it gets draws, chances and an estimate.
 - A schedule is inseparable if that fit leaves the effect undetermined. The levels needn't be determined.
 - If the design allows no more whole-trial schedules than the redraws, each is compared once. Otherwise the real one and that many independent draws are, with repeats kept. All of them keep the links. Inseparable ones are left out.
 - The p-value is the share of compared schedules whose own adjusted effect is at least as far from 0 as the real one's. Those that differ only by rounding are ties, and count.

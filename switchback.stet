@@ -358,9 +358,10 @@ pub fn Design.estimate(self, schedule: Schedule, outcomes: [Outcome]) -> Estimat
 }
 
 // Estimates the effect after allowing for each site's level and each period's, and says how sure
-// that is. Every included period needs an outcome, clean or not. Periods whose numbers differ by a
-// multiple of the cycle share a level, and the confidence is in percent. The same input gives the
-// same answer, and the seed may be the one that drew the schedule.
+// that is. Every included period needs an outcome, clean or not. In a back-and-forth trial, periods
+// whose numbers differ by a multiple of the cycle share a level. In a staggered one each has its
+// own, whatever the cycle. The confidence is in percent. The same input gives the same answer, and
+// the seed may be the one that drew the schedule.
 pub fn Design.analyze(
   self,
   schedule: Schedule,
@@ -385,7 +386,7 @@ pub fn Design.analyze(
     @is_adjusted_effect(result.adjusted_effect, schedule, outcomes, cycle)
   }
 
-  options = analysis.Options.new(cycle, redraws, confidence)
+  options = analysis.Options.new(@plan, cycle, redraws, confidence)
   @check(schedule)
   real = @plan.sites.map(site => schedule.get(site) else panic("a checked schedule has every site"))
   prove identical(real, rows_of(@plan, schedule))
@@ -626,7 +627,8 @@ pub spec fn Design.is_adjusted_effect(
   cycle: Int?,
 ) -> Bool {
   rows = rows_of(@plan, schedule)
-  levels = min(cycle else @plan.periods, @plan.periods)
+  repeat = if @plan.pattern == :staggered { none } else { cycle }
+  levels = min(repeat else @plan.periods, @plan.periods)
   is_allowed(@plan, schedule)
     and levels >= 1
     and @read_included(rows, outcomes) returns _

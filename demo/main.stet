@@ -60,7 +60,7 @@ fn run_trial(pattern: Pattern) {
     "  Effect: {estimate.effect.to_fixed(1)} s, over {estimate.included_periods} periods."
   )
 
-  // A day has four periods.
+  // A day has four periods. A staggered trial gives each period its own level, whatever the cycle.
   analysis = design.analyze(schedule, waits, seed: 8, cycle: 4)
   interval = "{analysis.interval.low.to_fixed(1)} to {analysis.interval.high.to_fixed(1)}"
   Console.print("  Adjusted effect: {analysis.adjusted_effect.to_fixed(1)} s (95%: {interval}).")

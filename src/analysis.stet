@@ -39,22 +39,29 @@ AnalysisProblem is Shown {
   }
 }
 
-pub type Options { pub readonly cycle: Int?, redraws: Int, confidence: Int }
-  where (cycle else 1) >= 1 and redraws >= 1 and 1 <= confidence <= 99
+// `levels` is how many levels the periods have.
+pub type Options { pub readonly levels: Int, redraws: Int, confidence: Int }
+  where levels >= 1 and redraws >= 1 and 1 <= confidence <= 99
 
-pub fn Options.new(cycle: Int?, redraws: Int, confidence: Int) -> Options fails AnalysisProblem {
+pub fn Options.new(plan: Plan, cycle: Int?, redraws: Int, confidence: Int) -> Options
+    fails AnalysisProblem {
   claim succeeds == ((cycle else 1) >= 1 and redraws >= 1 and 1 <= confidence <= 99)
-  claim if succeeds { result.cycle == cycle }
+  claim if succeeds { result.levels == count_levels(plan, cycle) }
 
   if cycle is some(periods) and periods < 1 { fail :bad_cycle }
   if redraws < 1 { fail :bad_redraws }
   if not (1 <= confidence <= 99) { fail :bad_confidence }
-  Options { cycle, redraws, confidence }
+  Options { levels: count_levels(plan, cycle), redraws, confidence }
 }
 
-// How many levels the periods have. With no cycle, or one that outlasts the trial, each has its
-// own.
-pub fn Options.levels(self, plan: Plan) -> Int { min(@cycle else plan.periods, plan.periods) }
+// With no cycle, or one that outlasts the trial, each period has its own level. So it does in a
+// staggered trial, whose later periods are treated more, or a trend would be taken for the effect.
+pub fn count_levels(plan: Plan, cycle: Int?) -> Int {
+  match plan.pattern {
+    :back_and_forth => min(cycle else plan.periods, plan.periods)
+    :staggered => plan.periods
+  }
+}
 
 // Design.draw gives each lead the stream of its position. Using none of those keeps the redraws
 // independent of the real schedule, even if both are made from one seed.
@@ -72,15 +79,14 @@ pub fn analyze(
 ) -> Analysis fails EstimateProblem | AnalysisProblem {
   claim if succeeds { result.excluded == excluded }
   claim if succeeds {
-    effects_of(plan, real, readings, options.levels(plan)) returns _
-      and effects_of(plan, real, readings, options.levels(plan)) returns some(own)
+    effects_of(plan, real, readings, options.levels) returns _
+      and effects_of(plan, real, readings, options.levels) returns some(own)
       and identical(result.adjusted_effect, own.on_outcomes.value)
   }
 
   if readings.is_empty() { fail :all_excluded }
 
-  cycle = options.levels(plan)
-  own = effects_of(plan, real, readings, cycle) else fail :inseparable
+  own = effects_of(plan, real, readings, options.levels) else fail :inseparable
 
   all = trials.count_up_to(options.redraws)
   others = all else options.redraws
@@ -91,7 +97,7 @@ pub fn analyze(
   var rng = random.stream(seed, redraw_stream)
   for number in 0..others {
     rows = if all is none { trials.draw(edit rng) } else { trials.numbered(number) }
-    if effects_of(plan, rows, readings, cycle) is some(effects) { compared.push(effects) }
+    if effects_of(plan, rows, readings, options.levels) is some(effects) { compared.push(effects) }
   }
 
   Analysis {

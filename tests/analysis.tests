@@ -1,7 +1,7 @@
 // The worked cases that the analysis was asked for with, and what it refuses.
 
 import math { tau }
-import switchback { Analysis, Blackout, Design, Outcome, Plan, RunLimits, Schedule }
+import switchback { Analysis, Blackout, Design, Outcome, Pattern, Plan, RunLimits, Schedule }
 import ./worked { outcomes_from, schedule_of, without }
 
 // The adjusted effect, and the interval's ends.
@@ -25,7 +25,7 @@ fn lone_site(periods: Int, lookback: Int) -> Design {
   Design.new(Plan { sites: ["a"], periods, pattern: :back_and_forth, lookback })
 }
 
-test "a lone site needs a cycle, and few schedules can't bound the effect with confidence" {
+test "a lone back-and-forth site needs a cycle, and few schedules can't bound the effect with confidence" {
   design = lone_site(4, 0)
   schedule = schedule_of(design, ["..##"])
   outcomes = outcomes_from("a", 0, [10.0, 12.0, 20.0, 22.0])
@@ -194,8 +194,9 @@ test "options that are out of range are refused" {
 }
 
 test "a cycle that's as long as the trial, or longer, is the same as none" {
-  expect wards().analyze(starts(), waits(), 1, cycle: each(6, 7, Int.max_value()))
-    == wards().analyze(starts(), waits(), 1)
+  design = Design.new(Plan { ..wards().plan, pattern: each(Pattern.all) })
+  expect design.analyze(starts(), waits(), 1, cycle: each(6, 7, Int.max_value()))
+    == design.analyze(starts(), waits(), 1)
 }
 
 test "a schedule is refused if it's inseparable, or couldn't have been drawn" {

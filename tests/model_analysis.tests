@@ -144,7 +144,7 @@ fn expect_model_analysis(plan: Plan, cycle: Int?, confidence: Int, seed: Int) {
     return
   }
 
-  levels = cycle else plan.periods
+  levels = if plan.pattern == :staggered { plan.periods } else { cycle else plan.periods }
   real = line_of(plan, levels, included, drawn.values()) else {
     expect design.analyze(schedule, outcomes, seed, cycle) fails :inseparable
     return
