@@ -490,7 +490,8 @@ pub proof fn unclean_outcomes_keep_the_adjusted_effect(
   }
 }
 
-// In a staggered trial, any cycle that's accepted gives the same analysis as none.
+// In a staggered trial, a cycle of 1 or more gets an analysis just when no cycle does, and the same
+// one.
 pub proof fn a_cycle_changes_no_staggered_analysis(
   design: Design,
   schedule: Schedule,
@@ -500,11 +501,14 @@ pub proof fn a_cycle_changes_no_staggered_analysis(
   redraws: Int,
   confidence: Int,
 ) {
-  require design.plan.pattern == :staggered
-  claim if design.analyze(schedule, outcomes, seed, cycle, redraws, confidence) returns first {
-    if design.analyze(schedule, outcomes, seed, none, redraws, confidence) returns second {
-      identical(first, second)
-    }
+  require design.plan.pattern == :staggered, cycle >= 1
+  claim if design.analyze(schedule, outcomes, seed, none, redraws, confidence) returns first {
+    design.analyze(schedule, outcomes, seed, cycle, redraws, confidence) returns second
+      and identical(first, second)
+  }
+
+  claim if design.analyze(schedule, outcomes, seed, cycle, redraws, confidence) returns _ {
+    design.analyze(schedule, outcomes, seed, none, redraws, confidence) returns _
   }
 }
 
