@@ -28,7 +28,7 @@ None.
 - Counts are exact however long the trial is, at the cost that README.md gives. An absurd number of periods isn't refused, and runs out of memory.
 - A blackout that reaches outside the trial or names an unknown site is refused, and so is a site that's listed twice. Site names are compared exactly.
 - Sites are on control before the trial, as far as switching goes, so a `:no_switching` blackout that covers period 0 keeps them there.
-- A site's draw depends on its position in the plan, so reordering the sites changes what a seed gives.
+- A site's draw depends on its position in the plan, so reordering the sites changes what a seed gives. A kept seed has to go on giving the same schedule.
 - Only a seed's low 64 bits count, so seeds that differ by a multiple of 2^64 give the same schedule.
 
 ### Links

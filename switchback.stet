@@ -179,6 +179,7 @@ fn leads_by_calendar(plan: Plan, links: Links) -> Map<Calendar, List<Int>> {
 
 // Draws a schedule for each link, and each site that's in none. Each is drawn independently, from
 // all that the plan allows it, each equally likely. The same plan and seed give the same schedule.
+// The sites' order is part of the plan.
 pub fn Design.draw(self, seed: i128) -> Schedule {
   claim is_allowed(@plan, result)
   claim result.keys() == @plan.sites
