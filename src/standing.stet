@@ -69,7 +69,6 @@ pub fn by_period(schedules: Schedules, lookback: Int) -> List<Standing> {
   prove every period, standing in standings {
     is_right(standing, schedules.calendar.rows(), period, lookback)
   } by {
-    prove is_exact(exposures[period], schedules.calendar.rows(), period, lookback)
     count_range(schedules.calendar.rows(), row => clean_under(row, period, lookback) == :control)
     count_range(schedules.calendar.rows(), row => clean_under(row, period, lookback) == :treated)
   }

@@ -15,9 +15,8 @@ proof fn is_among_the_rows(calendar: Calendar, plan: Plan, site: Str, row: [Trea
 
   each_row_is_listed_once(row)
 
-  // Without these steps, some callers only find the proof by a long search.
+  // Without this step, some callers only find the proof by a long search.
   prove all_rows(calendar.periods).has(row)
-  prove calendar.rows().has(row)
 }
 
 proof fn following_leads_is_allowed(
