@@ -632,8 +632,7 @@ pub spec fn Design.is_adjusted_effect(
   cycle: Int?,
 ) -> Bool {
   rows = rows_of(@plan, schedule)
-  repeat = if @plan.pattern == :staggered { none } else { cycle }
-  levels = min(repeat else @plan.periods, @plan.periods)
+  levels = levels_of(@plan, cycle)
   is_allowed(@plan, schedule)
     and levels >= 1
     and @read_included(rows, outcomes) returns _
@@ -641,6 +640,15 @@ pub spec fn Design.is_adjusted_effect(
     and analysis.effects_of(@plan, rows, included, levels) returns _
     and analysis.effects_of(@plan, rows, included, levels) returns some(own)
     and identical(effect, own.on_outcomes.value)
+}
+
+// How many levels the periods have. Only a back-and-forth trial uses its cycle.
+spec fn levels_of(plan: Plan, cycle: Int?) -> Int {
+  if plan.pattern == :back_and_forth and cycle is some(length) and length < plan.periods {
+    length
+  } else {
+    plan.periods
+  }
 }
 
 // What an analysis reads at the plan's first few sites.

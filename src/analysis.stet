@@ -56,7 +56,7 @@ pub fn Options.new(plan: Plan, cycle: Int?, redraws: Int, confidence: Int) -> Op
 
 // With no cycle, or one that outlasts the trial, each period has its own level. So it does in a
 // staggered trial, whose later periods are treated more, or a trend would be taken for the effect.
-pub fn count_levels(plan: Plan, cycle: Int?) -> Int {
+fn count_levels(plan: Plan, cycle: Int?) -> Int {
   match plan.pattern {
     :back_and_forth => min(cycle else plan.periods, plan.periods)
     :staggered => plan.periods

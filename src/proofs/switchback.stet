@@ -183,7 +183,7 @@ proof fn same_adjusted_effect(
   same_clean_readings(design, schedule, one, other, plan.sites.size)
   if design.read_included(rows, one) returns a {
     if design.read_included(rows, other) returns b {
-      analysis.only_clean_readings_count(plan, rows, a, b, analysis.count_levels(plan, cycle))
+      analysis.only_clean_readings_count(plan, rows, a, b, levels_of(plan, cycle))
     }
   }
 }
