@@ -5,9 +5,12 @@ package=$PWD
 projects=$(mktemp -d)
 trap 'rm -rf "$projects"' EXIT
 
-# Runs a command, and only shows what it printed if it fails.
+# Runs a command, and only shows what it printed if it fails. A proof uses every core, so it gives
+# way to many_sites.stet, which is timing calls beside it.
 quietly() {
-  report=$("$@" 2>&1) || { printf '`%s` failed in %s:\n%s\n' "$*" "${PWD##*/}" "$report"; exit 1; }
+  report=$(nice -n 19 "$@" 2>&1) && return
+  printf '`%s` failed in %s:\n%s\n' "$*" "${PWD##*/}" "$report"
+  exit 1
 }
 
 # Makes a project with this name, adds the package as README.md says, and goes into it. Its program
