@@ -4,19 +4,15 @@
 None.
 
 ## Rules that must always hold
-1. No schedule breaks a blackout.
-2. No schedule has a run that's shorter or longer than my limits.
-3. A staggered start never reverts.
-4. A period counts as clean only when it and its whole lookback had one treatment.
-5. An exposure chance is exactly the share of draws in which that period is clean under that treatment.
-6. A period that could never be clean under both treatments is listed, and never affects my estimate.
-7. Each clean outcome is weighted by one over its chance, and a missing one is never guessed.
-8. If the treatment does nothing, then of the trials that get an analysis, at most a share x get a p-value of x or less, for any x. With redraws, that's on average over seeds.
-9. An unclean period's outcome never moves the adjusted effect, and an excluded period's moves nothing.
-10. Adding a constant to all of one site's outcomes, or to all that share a period's level, changes the analysis only by rounding.
-11. Linked sites have the same treatment in every period of every draw.
-12. In a staggered trial, adding a constant to all of one period's outcomes changes the analysis only by rounding, whatever the cycle.
-13. A program that uses the package as README.md says can be proved and released.
+1. No schedule breaks a blackout or a run limit, and a staggered start never reverts.
+2. Linked sites have the same treatment in every period of every draw.
+3. A period counts as clean only when it and its whole lookback had one treatment.
+4. An exposure chance is exactly the share of draws in which that period is clean under that treatment.
+5. A period that could never be clean under both treatments is listed as excluded, and its outcome moves nothing in an estimate or an analysis. An unclean period's outcome never moves the adjusted effect.
+6. Each clean outcome is weighted by one over its chance, and a missing one is never guessed.
+7. If the treatment does nothing, then of the trials that get an analysis, at most a share x get a p-value of x or less, for any x. With redraws, that's on average over seeds.
+8. Adding a constant to all of one site's outcomes, or to all that share a period's level, changes the analysis only by rounding. In a staggered trial, that holds for any one period, whatever the cycle.
+9. A program that uses the package as README.md says can be proved and released.
 
 ## Other rules that a user would notice
 ### Plans and draws
