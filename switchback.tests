@@ -1,9 +1,9 @@
 import big { Nat }
 import random
-import ./src/helpers { Counted, counts_in, row }
-import ./src/model {
-  SmallLinks, SmallPlan, allowed_rows, can_be_clean, five_sites, is_clean, own_rows,
-  roomy_linked_plan, roomy_plan,
+import ./tests/support/helpers { Counted, counts_in, row }
+import ./tests/support/model { allowed_rows, can_be_clean, is_clean, own_rows }
+import ./tests/support/small_plans {
+  SmallLinks, SmallPlan, five_sites, roomy_linked_plan, roomy_plan,
 }
 
 fn fortnight() -> Plan {

@@ -1,4 +1,4 @@
-import ./helpers { row }
+import ../tests/support/helpers { row }
 
 // Shows a clean period as its treatment, and any other as a question mark.
 fn marked(text: Str, lookback: Int) -> Text {

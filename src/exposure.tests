@@ -1,7 +1,8 @@
 import ./blackouts { Blackouts }
-import ./helpers { counts_in }
-import ./model { SmallPlan, allowed_rows, is_clean }
 import ./plan { Blackout, Plan, RunLimits }
+import ../tests/support/helpers { counts_in }
+import ../tests/support/model { allowed_rows, is_clean }
+import ../tests/support/small_plans { SmallPlan }
 
 fn exposures_of(plan: Plan) -> List<Exposure> {
   by_period(Schedules.new(Calendar.new(plan, Blackouts.new(plan), ["north"])), plan.lookback)

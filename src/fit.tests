@@ -1,5 +1,5 @@
 import random
-import ./helpers { row }
+import ../tests/support/helpers { row }
 
 type Side = Int where 1 <= it <= 8
 type Digits = Int where 0 <= it <= 10

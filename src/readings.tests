@@ -1,4 +1,4 @@
-import ./helpers { row }
+import ../tests/support/helpers { row }
 
 const included = Standing.included(Chances { control: 0.5, treated: 0.25 })
 const standings: List<Standing> = [:excluded(:never_clean), included, included, included]

@@ -1,5 +1,5 @@
-import ./helpers { row }
 import ./plan { RunLimits }
+import ../tests/support/helpers { row }
 
 fn six_periods() -> Plan {
   Plan { sites: ["north", "south"], periods: 6, pattern: :back_and_forth, lookback: 0 }

@@ -1,7 +1,8 @@
 import random
 import ./blackouts { Blackouts }
-import ./model { SmallPlan, allowed_rows }
 import ./plan { Blackout, Plan, RunLimits }
+import ../tests/support/model { allowed_rows }
+import ../tests/support/small_plans { SmallPlan }
 
 fn open_plan(periods: Int) -> Plan {
   Plan { sites: ["north"], periods, pattern: :back_and_forth, lookback: 0 }

@@ -1,8 +1,8 @@
 import random
 import ./blackouts { Blackouts }
 import ./links { Links }
-import ./model { whole_trials }
 import ./plan { Blackout, Plan, RunLimits }
+import ../tests/support/model { whole_trials }
 
 // The sites have 4, 2 and 4 schedules.
 const three_sites = Plan {

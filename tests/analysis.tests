@@ -2,7 +2,7 @@
 
 import math { tau }
 import switchback { Analysis, Blackout, Design, Outcome, Pattern, Plan, RunLimits, Schedule }
-import ./worked { outcomes_from, schedule_of, without }
+import ./support/helpers { outcomes_from, schedule_of, without }
 
 // The adjusted effect, and the interval's ends.
 fn figures(analysis: Analysis) -> Text {

@@ -1,7 +1,8 @@
 // What has to hold on average over the draws, which no single schedule can show.
 
 import switchback { Blackout, Design, Outcome, Plan, RunLimits, Schedule, Treatment }
-import ../src/model { SmallPlan, allowed_rows, can_be_clean, is_clean, whole_trials }
+import ./support/model { allowed_rows, can_be_clean, is_clean, whole_trials }
+import ./support/small_plans { SmallPlan }
 
 // The effect differs by site and period, so that a wrong weight or a wrong exclusion would show.
 fn true_effect(site: Str, period: Int) -> F64 {

@@ -1,5 +1,5 @@
 import switchback { Blackout, Design, Outcome, Plan, Schedule }
-import ../src/helpers { row }
+import ./support/helpers { row }
 
 // The site has five schedules. Period 0 is excluded, and periods 1, 2 and 3 are clean and treated
 // in 1, 2 and 3 of them, and clean on control in 3, 2 and 1.

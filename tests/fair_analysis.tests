@@ -2,7 +2,8 @@
 
 import random
 import switchback { Analysis, Blackout, Design, Outcome, Pattern, Plan, RunLimits, Schedule }
-import ../src/model { allowed_rows, five_sites, roomy_plan }
+import ./support/model { allowed_rows }
+import ./support/small_plans { five_sites, roomy_plan }
 
 // The sites have different chances, and some of the schedules are inseparable.
 fn two_sites(pattern: Pattern) -> Design {

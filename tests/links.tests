@@ -1,9 +1,8 @@
 // The worked cases that links were asked for with, and how links meet blackouts.
 
 import switchback { Blackout, Design, Outcome, Plan, Schedule, RunLimits, Treatment }
-import ../src/helpers { row }
-import ../src/model { whole_trials }
-import ./worked { outcomes_from, schedule_of, without }
+import ./support/helpers { outcomes_from, row, schedule_of, without }
+import ./support/model { whole_trials }
 
 fn three_sites(links: List<List<Text>>) -> Plan {
   Plan { sites: ["a", "b", "c"], periods: 3, pattern: :back_and_forth, lookback: 0, links }

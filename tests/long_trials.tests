@@ -3,8 +3,9 @@
 
 import big { Nat }
 import switchback { Blackout, Design, Pattern, Plan, RunLimits, Treatment }
-import ../src/helpers { Counted, counts_in }
-import ../src/model { SmallPlan, allowed_rows, is_allowed_step, limits_of }
+import ./support/helpers { Counted, counts_in }
+import ./support/model { allowed_rows, is_allowed_step, limits_of }
+import ./support/small_plans { SmallPlan }
 
 // The run that a partly filled schedule ends with.
 data OpenRun { treatment: Treatment, length: Int }

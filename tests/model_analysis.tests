@@ -3,7 +3,8 @@
 
 import random
 import switchback { Blackout, Design, Outcome, Pattern, Plan, Schedule, Treatment }
-import ../src/model { SmallLinks, SmallPlan, allowed_rows, five_sites, is_clean, whole_trials }
+import ./support/model { allowed_rows, is_clean, whole_trials }
+import ./support/small_plans { SmallLinks, SmallPlan, five_sites }
 
 type Cycle = Int where 1 <= it <= 4
 type Percent = Int where 1 <= it <= 99

@@ -2,9 +2,8 @@
 
 import random
 import switchback { Design, Outcome, Pattern, Plan, Schedule, Treatment }
-import ../src/model {
-  SmallLinks, SmallPlan, allowed_rows, five_sites, is_clean, roomy_linked_plan, roomy_plan,
-}
+import ./support/model { allowed_rows, is_clean }
+import ./support/small_plans { SmallLinks, SmallPlan, five_sites, roomy_linked_plan, roomy_plan }
 
 // A clean, included period's outcome, and one over its chance.
 data Weighted { outcome: F64, weight: F64 }

@@ -3,9 +3,8 @@
 
 import random
 import switchback { Analysis, Design, Outcome, Plan, Schedule }
-import ../src/model {
-  SmallLinks, SmallPlan, allowed_rows, five_sites, roomy_linked_plan, roomy_plan,
-}
+import ./support/model { allowed_rows }
+import ./support/small_plans { SmallLinks, SmallPlan, five_sites, roomy_linked_plan, roomy_plan }
 
 type Cycle = Int where 1 <= it <= 9
 type Sites = Int where 1 <= it <= 4
