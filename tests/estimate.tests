@@ -11,8 +11,6 @@ fn north(text: Str) -> Schedule { Map.of_pairs([("north", row(text))]) }
 
 fn outcome(period: Int, value: F64) -> Outcome { Outcome { site: "north", period, value } }
 
-fn is_near(a: F64, b: F64) -> Bool { (a - b).abs() < 1e-9 }
-
 test "each clean outcome is weighted by one over its chance" {
   design = Design.new(Plan { ..staggered().plan, lookback: 0 })
   estimate = design.estimate(north("..##"), [
@@ -23,13 +21,14 @@ test "each clean outcome is weighted by one over its chance" {
   ])
 
   // The chances are 4/5 and 3/5 for the control periods, and 3/5 and 4/5 for the treated ones.
-  expect is_near(estimate.unbiased_effect, ((10.0 + 20.0) - (5.0 + 15.0)) / 4.0)
-  expect is_near(estimate.effect, (30.0 - 20.0) / (5.0 / 3.0 + 5.0 / 4.0))
+  expect estimate.unbiased_effect.is_near(((10.0 + 20.0) - (5.0 + 15.0)) / 4.0, 1e-9)
+  expect estimate.effect.is_near((30.0 - 20.0) / (5.0 / 3.0 + 5.0 / 4.0), 1e-9)
 }
 
 test "an estimate says what it covers, and needs only clean, included outcomes" {
   estimate = staggered().estimate(north("..##"), [outcome(1, 3.0), outcome(3, 12.0)])
-  expect is_near(estimate.effect, 9.0) and is_near(estimate.unbiased_effect, (20.0 - 5.0) / 3.0)
+  expect estimate.effect.is_near(9.0, 1e-9)
+  expect estimate.unbiased_effect.is_near((20.0 - 5.0) / 3.0, 1e-9)
   expect (estimate.included_periods, estimate.treated_periods, estimate.control_periods)
     == (3, 1, 1)
   expect estimate.excluded.map(exclusion => exclusion.period) == [0]

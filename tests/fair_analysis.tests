@@ -1,7 +1,8 @@
 // What must never happen to someone who acts on an analysis, however it's worked out.
 
 import random
-import switchback { Analysis, Blackout, Design, Outcome, Pattern, Plan, RunLimits, Schedule }
+import switchback { Blackout, Design, Outcome, Pattern, Plan, RunLimits, Schedule }
+import ./support/helpers { analysis_of, expect_same_but_for_rounding, tied_outcomes }
 import ./support/model { allowed_rows }
 import ./support/small_plans { five_sites, roomy_plan }
 
@@ -36,19 +37,6 @@ fn untouched_outcomes(plan: Plan, seed: Int) -> List<Outcome> {
       value: level + trend * F64(period) + 5.0 * rng.normal().exp(),
     })
   })
-}
-
-fn analysis_of(
-  design: Design,
-  schedule: Schedule,
-  outcomes: [Outcome],
-  seed: Int,
-  cycle: Int?,
-  redraws: Int,
-) -> Analysis? {
-  design.analyze(schedule, outcomes, seed, cycle, redraws, confidence: 80) catch :inseparable {
-    return none
-  }
 }
 
 test "with no effect, at most a share x of the schedules get a p-value of x or less" (seed: Int) {
@@ -190,14 +178,12 @@ test "an unclean outcome never moves the adjusted effect, and an excluded one mo
   ) == before
 }
 
-// The outcomes are few whole numbers, so there are ties to lose. A billion is rounded to about
-// 1e-7.
+// Tied outcomes give it ties to lose. A billion is rounded to about 1e-7.
 test "a constant that's added to a site or a period's level changes only the rounding" (seed: Int) {
   design = two_sites(each(Pattern.all))
   cycle = each(none, some(2))
   schedule = design.draw(seed)
-  var rng = random.new(seed)
-  outcomes = changed(untouched_outcomes(design.plan, seed), _ => F64(rng.below(4)))
+  outcomes = tied_outcomes(design.plan, seed, below: 4)
   before = analysis_of(design, schedule, outcomes, seed, cycle, 999) else return
 
   constant = each(0.1, -1e9 / 3.0)
@@ -209,14 +195,6 @@ test "a constant that's added to a site or a period's level changes only the rou
 
   after = analysis_of(design, schedule, shifted, seed, cycle, 999)
     else panic("it's as separable as before")
-  expect after.p_value == before.p_value and after.compared_schedules == before.compared_schedules
-
   tolerance = 1e-9 + 1e-12 * constant.abs()
-  expect after.adjusted_effect.is_near(before.adjusted_effect, tolerance)
-  for (end, earlier) in [
-    (after.interval.low, before.interval.low),
-    (after.interval.high, before.interval.high),
-  ] {
-    expect end == earlier or end.is_near(earlier, tolerance * (1.0 + earlier.abs()))
-  }
+  expect_same_but_for_rounding(after, before, tolerance, tolerance)
 }

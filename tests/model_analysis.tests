@@ -1,8 +1,8 @@
 // Compares an exhaustive analysis with a slow model that follows its definition. The model has a
 // column for each level, and fits the effect by making those columns orthogonal.
 
-import random
 import switchback { Blackout, Design, Outcome, Pattern, Plan, Schedule, Treatment }
+import ./support/helpers { tied_outcomes }
 import ./support/model { allowed_rows, is_clean, whole_trials }
 import ./support/small_plans { SmallLinks, SmallPlan, five_sites }
 
@@ -118,23 +118,10 @@ fn model_interval(real: Line, lines: [Line], confidence: Int) -> List<F64> {
   })
 }
 
-// The outcomes are a few whole numbers, so that many schedules tie, and they're in no order.
-fn tied_outcomes(plan: Plan, seed: Int) -> List<Outcome> {
-  var rng = random.new(seed)
-  var outcomes = plan.sites.flat_map(site => List.filled_by(plan.periods, period => Outcome {
-    site,
-    period,
-    value: F64(rng.below(6)),
-  }))
-
-  rng.shuffle(edit outcomes)
-  outcomes
-}
-
 fn expect_model_analysis(plan: Plan, cycle: Int?, confidence: Int, seed: Int) {
   design = Design.new(plan)
   drawn = design.draw(seed)
-  outcomes = tied_outcomes(plan, seed)
+  outcomes = tied_outcomes(plan, seed, below: 6)
 
   // A schedule that was saved may come back with its sites in another order.
   schedule: Schedule = Map.of(plan.sites.sorted().reversed(), site => (site, drawn[site]))

@@ -1,7 +1,7 @@
 // Compares every field of an estimate with a plain calculation from the model's schedules.
 
-import random
 import switchback { Design, Outcome, Pattern, Plan, Schedule, Treatment }
+import ./support/helpers { random_outcomes, without }
 import ./support/model { allowed_rows, is_clean }
 import ./support/small_plans { SmallLinks, SmallPlan, five_sites, roomy_linked_plan, roomy_plan }
 
@@ -53,27 +53,16 @@ fn weighted_mean(samples: [Weighted]) -> F64 {
   weighted_sum(samples) / total(samples, each => each.weight)
 }
 
-// Every period gets a different outcome, and they're in no order.
-fn shuffled_outcomes(plan: Plan, seed: Int) -> List<Outcome> {
-  var rng = random.new(seed), outcomes = List<Outcome>()
-  for site in plan.sites {
-    for period in 0..plan.periods {
-      outcomes.push(Outcome { site, period, value: 100.0 * rng.float() - 20.0 })
-    }
-  }
-
-  rng.shuffle(edit outcomes)
-  outcomes
+fn distinct_outcomes(plan: Plan, seed: Int) -> List<Outcome> {
+  random_outcomes(plan, seed, rng => 100.0 * rng.float() - 20.0)
 }
-
-fn is_near(a: F64, b: F64) -> Bool { (a - b).abs() < 1e-9 }
 
 fn expect_model_estimate(plan: Plan, seed: Int) {
   if plan.sites.any(site => allowed_rows(plan, site).is_empty()) { return }
 
   design = Design.new(plan)
   drawn = design.draw(seed)
-  outcomes = shuffled_outcomes(plan, seed)
+  outcomes = distinct_outcomes(plan, seed)
 
   // A schedule that was saved may come back with its sites in another order.
   schedule: Schedule = Map.of(plan.sites.sorted(), site => (site, drawn[site]))
@@ -87,13 +76,13 @@ fn expect_model_estimate(plan: Plan, seed: Int) {
   unbiased_effect = (weighted_sum(treated) - weighted_sum(control)) / F64(included_periods)
   if control.is_empty() or treated.is_empty() {
     expect design.estimate(schedule, outcomes) fails :one_sided(held)
-      and is_near(held, unbiased_effect)
+      and held.is_near(unbiased_effect, 1e-9)
     return
   }
 
   estimate = design.estimate(schedule, outcomes)
-  expect is_near(estimate.effect, weighted_mean(treated) - weighted_mean(control))
-  expect is_near(estimate.unbiased_effect, unbiased_effect)
+  expect estimate.effect.is_near(weighted_mean(treated) - weighted_mean(control), 1e-9)
+  expect estimate.unbiased_effect.is_near(unbiased_effect, 1e-9)
   expect (estimate.included_periods, estimate.treated_periods, estimate.control_periods)
     == (included_periods, treated.size, control.size)
   expect estimate.excluded == design.excluded()
@@ -120,7 +109,7 @@ test "no excluded period's outcome reaches the estimate, at any site" {
   plan = roomy_plan(each(Pattern.all), each(0..3))
   design = Design.new(plan)
   schedule = design.draw(3)
-  outcomes = shuffled_outcomes(plan, 3)
+  outcomes = distinct_outcomes(plan, 3)
   excluded = Set.of(design.excluded().map(each => (each.site, each.period)))
   included = outcomes.filter(each => not excluded.has((each.site, each.period)))
   spoiled = excluded.map(((site, period)) => Outcome { site, period, value: 0.0 / 0.0 })
@@ -134,6 +123,6 @@ test "a missing outcome is refused, and named, at any site" {
   plan = roomy_plan(:back_and_forth, 0)
   design = Design.new(plan)
   lost = each(five_sites)
-  outcomes = shuffled_outcomes(plan, 3).filter(each => each.site != lost or each.period != 5)
+  outcomes = without(distinct_outcomes(plan, 3), lost, 5)
   expect design.estimate(design.draw(3), outcomes) fails :missing_outcome(site, 5) and site == lost
 }

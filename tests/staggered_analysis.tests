@@ -2,7 +2,8 @@
 // taken for the effect.
 
 import random
-import switchback { Analysis, Design, Outcome, Plan, Schedule }
+import switchback { Design, Outcome, Plan }
+import ./support/helpers { analysis_of, expect_same_but_for_rounding, tied_outcomes, without }
 import ./support/model { allowed_rows }
 import ./support/small_plans { SmallLinks, SmallPlan, five_sites, roomy_linked_plan, roomy_plan }
 
@@ -10,20 +11,6 @@ type Cycle = Int where 1 <= it <= 9
 type Sites = Int where 1 <= it <= 4
 
 const redraws = 60
-
-fn analysis_of(design: Design, schedule: Schedule, outcomes: [Outcome], cycle: Int?) -> Analysis? {
-  design.analyze(schedule, outcomes, 1, cycle, redraws, confidence: 80) catch :inseparable {
-    return none
-  }
-}
-
-// They're a few whole numbers, so there are ties to lose.
-fn noise(plan: Plan, seed: Int) -> List<Outcome> {
-  var rng = random.new(seed)
-  plan.sites.flat_map(site => {
-    List.filled_by(plan.periods, period => Outcome { site, period, value: F64(rng.below(4)) })
-  })
-}
 
 fn roomy_design() -> Design {
   lookback = each(0, 1)
@@ -36,23 +23,17 @@ test "a constant that's added to one period changes only the rounding, whatever 
 ) {
   design = roomy_design()
   schedule = design.draw(seed)
-  outcomes = noise(design.plan, seed)
-  before = analysis_of(design, schedule, outcomes, cycle) else return
+  outcomes = tied_outcomes(design.plan, seed, below: 4)
+  before = analysis_of(design, schedule, outcomes, 1, cycle, redraws) else return
 
   for period in 0..design.plan.periods {
     shifted = outcomes.map(one => {
       Outcome { ..one, value: one.value + if one.period == period { 1000.1 } else { 0.0 } }
     })
 
-    after = analysis_of(design, schedule, shifted, cycle) else panic("it's as separable as before")
-    expect after.p_value == before.p_value and after.compared_schedules == before.compared_schedules
-    expect after.adjusted_effect.is_near(before.adjusted_effect, 1e-9)
-    for (end, earlier) in [
-      (after.interval.low, before.interval.low),
-      (after.interval.high, before.interval.high),
-    ] {
-      expect end == earlier or end.is_near(earlier, 1e-8 * (1.0 + earlier.abs()))
-    }
+    after = analysis_of(design, schedule, shifted, 1, cycle, redraws)
+      else panic("it's as separable as before")
+    expect_same_but_for_rounding(after, before, effect_tolerance: 1e-9, end_tolerance: 1e-8)
   }
 }
 
@@ -72,7 +53,7 @@ test "an adjusted effect is the true one, however the outcomes move over time" (
     })
   })
 
-  analysis = analysis_of(design, schedule, outcomes, cycle) else return
+  analysis = analysis_of(design, schedule, outcomes, 1, cycle, redraws) else return
   expect analysis.adjusted_effect.is_near(-5.0, 1e-9)
 }
 
@@ -88,7 +69,8 @@ test "a cycle changes no answer and no refusal" (
 
   design = Design.new(plan)
   schedule = design.draw(seed)
-  outcomes = noise(plan, seed)[each(0, 1)..]
+  complete = tied_outcomes(plan, seed, below: 4)
+  outcomes = each(complete, without(complete, plan.sites[0], 0))
   without_cycle = design.analyze(schedule, outcomes, seed, none, redraws) catch problem {
     _ = design.analyze(schedule, outcomes, seed, cycle, redraws) catch same {
       expect "{same}" == "{problem}"
@@ -107,5 +89,6 @@ test "one site, or one link of them all, is always inseparable" (cycle: Cycle?, 
     each(Plan { ..roomy, sites: ["north"], blackouts: [] }, Plan { ..roomy, links: [five_sites] })
   )
 
-  expect analysis_of(design, design.draw(seed), noise(design.plan, seed), cycle) is none
+  outcomes = tied_outcomes(design.plan, seed, below: 4)
+  expect analysis_of(design, design.draw(seed), outcomes, 1, cycle, redraws) is none
 }

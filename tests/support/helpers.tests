@@ -1,7 +1,8 @@
 // Helpers that several files of tests share, for making up a trial and for checking its answers.
 
 import big { Nat }
-import switchback { Design, Exposure, Outcome, Schedule, Treatment }
+import random { Rng }
+import switchback { Analysis, Design, Exposure, Outcome, Plan, Schedule, Treatment }
 
 // Reads a site's treatments from text such as "..##.", where # is a treated period.
 pub fn row(text: Str) -> List<Treatment> {
@@ -18,6 +19,53 @@ pub fn outcomes_from(site: Str, first: Int, values: [F64]) -> List<Outcome> {
 
 pub fn without(outcomes: [Outcome], site: Str, period: Int) -> List<Outcome> {
   outcomes.filter(outcome => outcome.site != site or outcome.period != period)
+}
+
+// Every period of every site gets one, and they're in no order.
+pub fn random_outcomes(plan: Plan, seed: Int, value_from: fn(edit Rng) -> F64) -> List<Outcome> {
+  var rng = random.new(seed)
+  var outcomes = plan.sites.flat_map(site => {
+    List.filled_by(plan.periods, period => Outcome { site, period, value: value_from(edit rng) })
+  })
+
+  rng.shuffle(edit outcomes)
+  outcomes
+}
+
+// They're whole numbers below a small limit, so that many schedules tie.
+pub fn tied_outcomes(plan: Plan, seed: Int, below: Int) -> List<Outcome> {
+  random_outcomes(plan, seed, rng => F64(rng.below(below)))
+}
+
+// Returns none if the schedule is inseparable.
+pub fn analysis_of(
+  design: Design,
+  schedule: Schedule,
+  outcomes: [Outcome],
+  seed: Int,
+  cycle: Int?,
+  redraws: Int,
+) -> Analysis? {
+  design.analyze(schedule, outcomes, seed, cycle, redraws, confidence: 80) catch :inseparable {
+    return none
+  }
+}
+
+// The tolerance for an end of the interval grows with that end's size.
+pub fn expect_same_but_for_rounding(
+  after: Analysis,
+  before: Analysis,
+  effect_tolerance: F64,
+  end_tolerance: F64,
+) {
+  expect after.p_value == before.p_value and after.compared_schedules == before.compared_schedules
+  expect after.adjusted_effect.is_near(before.adjusted_effect, effect_tolerance)
+  for (end, earlier) in [
+    (after.interval.low, before.interval.low),
+    (after.interval.high, before.interval.high),
+  ] {
+    expect end == earlier or end.is_near(earlier, end_tolerance * (1.0 + earlier.abs()))
+  }
 }
 
 // `==` only compares an exposure's fractions, and this lets a test compare its counts.
