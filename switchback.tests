@@ -1,6 +1,6 @@
 import big { Nat }
 import random
-import ./tests/support/helpers { Counted, counts_in, row }
+import ./tests/support/helpers { Counted, counts_in, expect_even_draws, row }
 import ./tests/support/model { allowed_rows, can_be_clean, is_clean, own_rows }
 import ./tests/support/small_plans {
   SmallLinks, SmallPlan, five_sites, roomy_linked_plan, roomy_plan,
@@ -70,12 +70,8 @@ test "an invalid plan makes no design" {
 }
 
 test "sites with the same rules are drawn independently and evenly" {
-  design = Design.new(Plan { sites: ["a", "b"], periods: 2, pattern: :staggered, lookback: 0 })
-  var seen = Map<List<List<Treatment>>, Int>()
-  for seed in 0..1800 { seen.increment(design.draw(seed).values()) }
-
-  // Each of the 3 * 3 pairs is expected 200 times, with a standard deviation of 13.
-  expect seen.size == 9 and seen.all((_, count) => 150 <= count <= 250)
+  plan = Plan { sites: ["a", "b"], periods: 2, pattern: :staggered, lookback: 0 }
+  expect_even_draws(plan, 3 * 3, margin: 50)
 }
 
 test "sites with different rules are drawn independently and evenly" {
@@ -88,13 +84,8 @@ test "sites with different rules are drawn independently and evenly" {
     treated_runs: RunLimits { shortest: 2 },
   }
 
-  design = Design.new(plan)
-  var seen = Map<List<List<Treatment>>, Int>()
-  for seed in 0..6400 { seen.increment(design.draw(seed).values()) }
-
-  // Each of the 4 * 2 * 4 triples is expected 200 times, with a standard deviation of 14.
   expect plan.sites.map(site => allowed_rows(plan, site).size) == [4, 2, 4]
-  expect seen.size == 32 and seen.all((_, count) => 145 <= count <= 255)
+  expect_even_draws(plan, 4 * 2 * 4)
 }
 
 // Users may keep just the seed, so a change here would pair their outcomes with the wrong schedule.

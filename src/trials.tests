@@ -2,6 +2,7 @@ import random
 import ./blackouts { Blackouts }
 import ./links { Links }
 import ./plan { Blackout, Plan, RunLimits }
+import ../tests/support/helpers { expect_equally_often }
 import ../tests/support/model { whole_trials }
 
 // The sites have 4, 2 and 4 schedules.
@@ -46,12 +47,8 @@ test "the numbers give each of the model's schedules once" {
 }
 
 test "each of the model's schedules is drawn as often" {
-  (plan, total) = with_count(each(false, true))
+  (plan, _) = with_count(each(false, true))
   trials = trials_of(plan)
-  var rng = random.new(1), seen = Map<List<List<Treatment>>, Int>()
-  for _ in 0..200 * total { seen.increment(trials.draw(edit rng)) }
-
-  // Each is expected 200 times, with a standard deviation of 14.
-  expect Set.of(seen.keys()) == Set.of(whole_trials(plan))
-    and seen.all((_, count) => 145 <= count <= 255)
+  var rng = random.new(1)
+  expect_equally_often(whole_trials(plan), margin: 55, _ => trials.draw(edit rng))
 }

@@ -2,7 +2,9 @@
 
 import random
 import switchback { Blackout, Design, Outcome, Pattern, Plan, RunLimits, Schedule }
-import ./support/helpers { analysis_of, expect_same_but_for_rounding, tied_outcomes }
+import ./support/helpers {
+  analysis_of, expect_equally_often, expect_same_but_for_rounding, tied_outcomes,
+}
 import ./support/model { allowed_rows }
 import ./support/small_plans { five_sites, roomy_plan }
 
@@ -54,6 +56,15 @@ test "with no effect, at most a share x of the schedules get a p-value of x or l
   }
 }
 
+// Each analysis has four redraws, and a seed that's this far from the draw's.
+fn expect_even_p_values(design: Design, outcomes: [Outcome], seed_offset: Int) {
+  p_values: List<Text> = ["0.200", "0.400", "0.600", "0.800", "1.000"]
+  expect_equally_often(p_values, margin: 50, seed => {
+    analysis = design.analyze(design.draw(seed), outcomes, seed + seed_offset, cycle: 2, redraws: 4)
+    analysis.p_value.to_fixed(3)
+  })
+}
+
 // If the draw's seed gave the real schedule again as a redraw, no p-value would be below 2/5.
 test "with no effect and four redraws, each p-value is as likely, even from the draw's seed" {
   design = Design.new(Plan {
@@ -64,16 +75,7 @@ test "with no effect and four redraws, each p-value is as likely, even from the 
   })
 
   outcomes = untouched_outcomes(design.plan, 1)
-  offset = each(0, 1, -1)
-  var seen = Map<Text, Int>()
-  for seed in 0..1000 {
-    analysis = design.analyze(design.draw(seed), outcomes, seed + offset, cycle: 2, redraws: 4)
-    seen.increment(analysis.p_value.to_fixed(3))
-  }
-
-  // Each is expected 200 times, with a standard deviation of 13.
-  expect seen.keys().sorted() == ["0.200", "0.400", "0.600", "0.800", "1.000"]
-  expect seen.all((_, count) => 150 <= count <= 250)
+  expect_even_p_values(design, outcomes, seed_offset: each(0, 1, -1))
 }
 
 // Linked sites' outcomes often move together. Redraws that took them for independent evidence would
@@ -92,15 +94,7 @@ test "with no effect and four redraws, each p-value is as likely when linked sit
     links[Int(outcome.site == "b")].map(site => Outcome { ..outcome, site })
   })
 
-  var seen = Map<Text, Int>()
-  for seed in 0..1000 {
-    analysis = design.analyze(design.draw(seed), outcomes, seed, cycle: 2, redraws: 4)
-    seen.increment(analysis.p_value.to_fixed(3))
-  }
-
-  // Each is expected 200 times, with a standard deviation of 13.
-  expect seen.keys().sorted() == ["0.200", "0.400", "0.600", "0.800", "1.000"]
-  expect seen.all((_, count) => 150 <= count <= 250)
+  expect_even_p_values(design, outcomes, seed_offset: 0)
 }
 
 test "with no effect, small p-values stay rare when many redraws are inseparable" {

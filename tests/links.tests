@@ -1,25 +1,10 @@
 // The worked cases that links were asked for with, and how links meet blackouts.
 
 import switchback { Blackout, Design, Outcome, Plan, Schedule, RunLimits, Treatment }
-import ./support/helpers { outcomes_from, row, schedule_of, without }
-import ./support/model { whole_trials }
+import ./support/helpers { expect_even_draws, outcomes_from, row, schedule_of, without }
 
 fn three_sites(links: List<List<Text>>) -> Plan {
   Plan { sites: ["a", "b", "c"], periods: 3, pattern: :back_and_forth, lookback: 0, links }
-}
-
-// Each schedule is expected 200 times, with a standard deviation of 14.
-fn expect_even_draws(plan: Plan, count: Int) {
-  design = Design.new(plan)
-  var seen = Map<List<List<Treatment>>, Int>()
-  for seed in 0..200 * count {
-    schedule = design.draw(seed)
-    expect schedule.keys() == plan.sites
-    seen.increment(schedule.values())
-  }
-
-  expect seen.size == count and Set.of(seen.keys()) == Set.of(whole_trials(plan))
-  expect seen.all((_, times) => 145 <= times <= 255)
 }
 
 test "a link is drawn evenly, and independently of a site that's in none" {

@@ -3,6 +3,7 @@
 import big { Nat }
 import random { Rng }
 import switchback { Analysis, Design, Exposure, Outcome, Plan, Schedule, Treatment }
+import ./model { whole_trials }
 
 // Reads a site's treatments from text such as "..##.", where # is a treated period.
 pub fn row(text: Str) -> List<Treatment> {
@@ -66,6 +67,32 @@ pub fn expect_same_but_for_rounding(
   ] {
     expect end == earlier or end.is_near(earlier, end_tolerance * (1.0 + earlier.abs()))
   }
+}
+
+// Calls `draw` with each seed from 0, until every choice is due 200 times. The standard deviation
+// of that count is at most 14, and the margin is how far off it may be.
+pub fn expect_equally_often<T: Key + Copy, E>(
+  choices: [T],
+  margin: Int,
+  draw: fn(Int) -> T fails E,
+) {
+  var seen = Map<T, Int>()
+  for seed in 0..200 * choices.size { seen.increment(draw(seed)) }
+
+  expect seen.size == choices.size and Set.of(seen.keys()) == Set.of(choices)
+  expect seen.all((_, times) => (times - 200).abs() <= margin)
+}
+
+// `count` is how many schedules the whole trial has.
+pub fn expect_even_draws(plan: Plan, count: Int, margin: Int = 55) {
+  design = Design.new(plan)
+  schedules = whole_trials(plan)
+  expect schedules.size == count
+  expect_equally_often(schedules, margin, seed => {
+    schedule = design.draw(seed)
+    expect schedule.keys() == plan.sites
+    schedule.values()
+  })
 }
 
 // `==` only compares an exposure's fractions, and this lets a test compare its counts.
