@@ -1,3 +1,6 @@
+// Making a design, drawing and checking schedules, and its chances and exclusions. Estimates and
+// analyses are tested in tests/.
+
 import big { Nat }
 import random
 import ./tests/support/helpers { Counted, counts_in, expect_even_draws, row }

@@ -1,25 +1,10 @@
-// The worked cases that the analysis was asked for with, and what it refuses.
+// Analyses whose answers are written out, and what an analysis refuses. How a staggered trial
+// treats a trend and a cycle is in staggered_analysis.tests.
 
 import math { tau }
 import switchback { Analysis, Blackout, Design, Outcome, Pattern, Plan, RunLimits, Schedule }
-import ./support/helpers { outcomes_from, schedule_of, without }
-
-// The adjusted effect, and the interval's ends.
-fn figures(analysis: Analysis) -> Text {
-  [analysis.adjusted_effect, analysis.interval.low, analysis.interval.high]
-    .map(figure => figure.to_fixed(4))
-    .join(" ")
-}
-
-fn is_all_near(analysis: Analysis, effect: F64) -> Bool {
-  [analysis.adjusted_effect, analysis.interval.low, analysis.interval.high].all(
-    figure => figure.is_near(effect, 1e-9)
-  ) and analysis.interval.low <= effect <= analysis.interval.high
-}
-
-fn excluded_in(analysis: Analysis) -> List<Text> {
-  analysis.excluded.map(exclusion => "{exclusion.site}{exclusion.period}")
-}
+import ./support/helpers { excluded_in, figures, is_all_near, outcomes_from, schedule_of, without }
+import ./support/wards { starts, waits, wards }
 
 fn lone_site(periods: Int, lookback: Int) -> Design {
   Design.new(Plan { sites: ["a"], periods, pattern: :back_and_forth, lookback })
@@ -37,27 +22,6 @@ test "a lone back-and-forth site needs a cycle, and few schedules can't bound th
   expect figures(design.analyze(schedule, outcomes, 1, cycle: 1, confidence: 80))
     == "10.0000 6.0000 14.0000"
   expect design.analyze(schedule, outcomes, 1) fails :inseparable
-}
-
-fn wards() -> Design {
-  Design.new(Plan { sites: ["a", "b", "c"], periods: 6, pattern: :staggered, lookback: 1 })
-}
-
-fn starts() -> Schedule { schedule_of(wards(), [".#####", "...###", ".....#"]) }
-
-fn waits() -> List<Outcome> {
-  outcomes_from("a", 1, [101.0, 99.0, 112.0, 118.0, 131.0])
-    + outcomes_from("b", 1, [309.0, 322.0, 320.0, 321.0, 328.0])
-    + outcomes_from("c", 1, [911.0, 918.0, 931.0, 942.0, 939.0])
-}
-
-test "staggered sites' levels and their trend are allowed for" {
-  expect wards().estimate(starts(), waits()).effect.to_fixed(4) == "-604.0096"
-
-  analysis = wards().analyze(starts(), waits(), 1)
-  expect figures(analysis) == "-22.4026 -28.9880 -17.0041" and analysis.p_value == 2.0 / 252.0
-  expect analysis.compared_schedules == 252 and analysis.is_exhaustive
-  expect excluded_in(analysis) == ["a0", "b0", "c0"]
 }
 
 test "the comparison is exhaustive just if there are as many redraws as schedules" {
@@ -137,54 +101,6 @@ test "six sites over two weeks of hours find an effect that builds over the look
   analysis = design.analyze(schedule, outcomes, 2, cycle: each(none, some(24)))
   expect is_all_near(analysis, -10.0) and analysis.p_value == 1.0 / 1000.0
   expect analysis.compared_schedules == 1000 and not analysis.is_exhaustive
-}
-
-test "a staggered trial's trend isn't taken for its effect, whatever the cycle" {
-  design = Design.new(Plan { sites: ["a", "b"], periods: 6, pattern: :staggered, lookback: 0 })
-  schedule = schedule_of(design, ["..####", "....##"])
-  outcomes = outcomes_from("a", 0, [100.0, 110.0, 115.0, 125.0, 135.0, 145.0])
-    + outcomes_from("b", 0, [100.0, 110.0, 120.0, 130.0, 135.0, 145.0])
-
-  cycle = each(none, some(1), some(2), some(3))
-  analysis = design.analyze(schedule, outcomes, 1, cycle, confidence: 80)
-  expect is_all_near(analysis, -5.0) and analysis.p_value == 2.0 / 40.0
-  expect analysis.compared_schedules == 40 and analysis.is_exhaustive
-  expect design.analyze(schedule, outcomes, 1, cycle: 0, confidence: 80) fails :bad_cycle
-}
-
-test "staggered sites' levels and their trend are allowed for with a cycle too" {
-  analysis = wards().analyze(starts(), waits(), 1, cycle: 2)
-  expect figures(analysis) == "-22.4026 -28.9880 -17.0041" and analysis.p_value == 2.0 / 252.0
-}
-
-test "staggered sites that start together are inseparable even with a cycle, but get an estimate" {
-  apart = Plan { sites: ["a", "b"], periods: 6, pattern: :staggered, lookback: 0 }
-  plan = each(Plan { ..apart, links: [["a", "b"]] }, apart, Plan { ..apart, sites: ["a"] })
-  design = Design.new(plan)
-  schedule = schedule_of(design, plan.sites.map(_ => "...###"))
-  outcomes =
-    plan.sites.flat_map(site => outcomes_from(site, 0, [100.0, 110.0, 120.0, 125.0, 135.0, 145.0]))
-
-  expect design.analyze(schedule, outcomes, 1, cycle: 2) fails :inseparable
-  expect design.estimate(schedule, outcomes).effect.to_fixed(4) == "22.2973"
-}
-
-test "twelve staggered sites with a trend and a weekly cycle find the effect" {
-  sites = List.filled_by(12, at => "site {at}")
-  design = Design.new(Plan { sites, periods: 56, pattern: :staggered, lookback: 1 })
-  schedule = design.draw(1)
-  var outcomes = List<Outcome>()
-  for site, treatments in schedule {
-    for period, treatment in treatments {
-      var value = 100.0 + F64(period) / 2.0
-      if treatment == :treated { value -= 2.5 }
-      if period > 0 and treatments[period - 1] == :treated { value -= 2.5 }
-      outcomes.push(Outcome { site, period, value })
-    }
-  }
-
-  analysis = design.analyze(schedule, outcomes, 2, cycle: 7)
-  expect is_all_near(analysis, -5.0) and analysis.p_value == 1.0 / 1000.0
 }
 
 test "options that are out of range are refused" {

@@ -1,3 +1,5 @@
+// Estimates whose answers are written out, and what an estimate refuses.
+
 import switchback { Blackout, Design, Outcome, Plan, Schedule }
 import ./support/helpers { row }
 

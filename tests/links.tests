@@ -1,4 +1,4 @@
-// The worked cases that links were asked for with, and how links meet blackouts.
+// How linked sites are drawn, checked, estimated and analyzed, and how they share their blackouts.
 
 import switchback { Blackout, Design, Outcome, Plan, Schedule, RunLimits, Treatment }
 import ./support/helpers { expect_even_draws, outcomes_from, row, schedule_of, without }

@@ -3,14 +3,75 @@
 
 import random
 import switchback { Design, Outcome, Plan }
-import ./support/helpers { analysis_of, expect_same_but_for_rounding, tied_outcomes, without }
+import ./support/helpers {
+  analysis_of, excluded_in, expect_same_but_for_rounding, figures, is_all_near, outcomes_from,
+  schedule_of, tied_outcomes, without,
+}
 import ./support/model { allowed_rows }
 import ./support/small_plans { SmallLinks, SmallPlan, five_sites, roomy_linked_plan, roomy_plan }
+import ./support/wards { starts, waits, wards }
 
 type Cycle = Int where 1 <= it <= 9
 type Sites = Int where 1 <= it <= 4
 
 const redraws = 60
+
+test "staggered sites' levels and their trend are allowed for" {
+  expect wards().estimate(starts(), waits()).effect.to_fixed(4) == "-604.0096"
+
+  analysis = wards().analyze(starts(), waits(), 1)
+  expect figures(analysis) == "-22.4026 -28.9880 -17.0041" and analysis.p_value == 2.0 / 252.0
+  expect analysis.compared_schedules == 252 and analysis.is_exhaustive
+  expect excluded_in(analysis) == ["a0", "b0", "c0"]
+}
+
+test "staggered sites' levels and their trend are allowed for with a cycle too" {
+  analysis = wards().analyze(starts(), waits(), 1, cycle: 2)
+  expect figures(analysis) == "-22.4026 -28.9880 -17.0041" and analysis.p_value == 2.0 / 252.0
+}
+
+test "a staggered trial's trend isn't taken for its effect, whatever the cycle" {
+  design = Design.new(Plan { sites: ["a", "b"], periods: 6, pattern: :staggered, lookback: 0 })
+  schedule = schedule_of(design, ["..####", "....##"])
+  outcomes = outcomes_from("a", 0, [100.0, 110.0, 115.0, 125.0, 135.0, 145.0])
+    + outcomes_from("b", 0, [100.0, 110.0, 120.0, 130.0, 135.0, 145.0])
+
+  cycle = each(none, some(1), some(2), some(3))
+  analysis = design.analyze(schedule, outcomes, 1, cycle, confidence: 80)
+  expect is_all_near(analysis, -5.0) and analysis.p_value == 2.0 / 40.0
+  expect analysis.compared_schedules == 40 and analysis.is_exhaustive
+  expect design.analyze(schedule, outcomes, 1, cycle: 0, confidence: 80) fails :bad_cycle
+}
+
+test "staggered sites that start together are inseparable even with a cycle, but get an estimate" {
+  apart = Plan { sites: ["a", "b"], periods: 6, pattern: :staggered, lookback: 0 }
+  plan = each(Plan { ..apart, links: [["a", "b"]] }, apart, Plan { ..apart, sites: ["a"] })
+  design = Design.new(plan)
+  schedule = schedule_of(design, plan.sites.map(_ => "...###"))
+  outcomes =
+    plan.sites.flat_map(site => outcomes_from(site, 0, [100.0, 110.0, 120.0, 125.0, 135.0, 145.0]))
+
+  expect design.analyze(schedule, outcomes, 1, cycle: 2) fails :inseparable
+  expect design.estimate(schedule, outcomes).effect.to_fixed(4) == "22.2973"
+}
+
+test "twelve staggered sites with a trend and a weekly cycle find the effect" {
+  sites = List.filled_by(12, at => "site {at}")
+  design = Design.new(Plan { sites, periods: 56, pattern: :staggered, lookback: 1 })
+  schedule = design.draw(1)
+  var outcomes = List<Outcome>()
+  for site, treatments in schedule {
+    for period, treatment in treatments {
+      var value = 100.0 + F64(period) / 2.0
+      if treatment == :treated { value -= 2.5 }
+      if period > 0 and treatments[period - 1] == :treated { value -= 2.5 }
+      outcomes.push(Outcome { site, period, value })
+    }
+  }
+
+  analysis = design.analyze(schedule, outcomes, 2, cycle: 7)
+  expect is_all_near(analysis, -5.0) and analysis.p_value == 1.0 / 1000.0
+}
 
 fn roomy_design() -> Design {
   lookback = each(0, 1)

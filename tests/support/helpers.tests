@@ -52,6 +52,25 @@ pub fn analysis_of(
   }
 }
 
+// The adjusted effect, and the interval's ends.
+pub fn figures(analysis: Analysis) -> Text {
+  [analysis.adjusted_effect, analysis.interval.low, analysis.interval.high]
+    .map(figure => figure.to_fixed(4))
+    .join(" ")
+}
+
+// Whether all three of those are this effect, but for rounding, and the interval holds it.
+pub fn is_all_near(analysis: Analysis, effect: F64) -> Bool {
+  [analysis.adjusted_effect, analysis.interval.low, analysis.interval.high].all(
+    figure => figure.is_near(effect, 1e-9)
+  ) and analysis.interval.low <= effect <= analysis.interval.high
+}
+
+// Each is a site and a period, such as "a0".
+pub fn excluded_in(analysis: Analysis) -> List<Text> {
+  analysis.excluded.map(exclusion => "{exclusion.site}{exclusion.period}")
+}
+
 // The tolerance for an end of the interval grows with that end's size.
 pub fn expect_same_but_for_rounding(
   after: Analysis,
