@@ -109,6 +109,13 @@ test "a large seed keeps its schedule, even if the ranks take several words" {
   expect staggered["north"].find(:treated) == 0 and staggered["south"].find(:treated) == 69
 }
 
+test "only a seed's low 64 bits count in a draw" {
+  design = Design.new(Plan { sites: ["a"], periods: 12, pattern: :back_and_forth, lookback: 0 })
+  high_bits = i128(each(0, 1)) << 64
+  expect design.draw(high_bits + 5).values() == [row("#.#..#..###.")]
+  expect design.draw(high_bits - 1).values() == [row("#..#####....")]
+}
+
 test "a schedule that was edited is checked against the plan" {
   design = Design.new(fortnight())
   var schedule = design.draw(1)
@@ -213,6 +220,30 @@ test "the first lookback, a blackout and the lookback after it are excluded" {
     "period 7 at south can never be clean and treated",
     "period 0 at west can never be clean",
   ]
+}
+
+test "runs of exactly a week need whole weeks, and lose each week's first lookback" {
+  week = RunLimits { shortest: 7, longest: 7 }
+  plan = Plan {
+    sites: ["a"],
+    periods: 28,
+    pattern: :back_and_forth,
+    lookback: 2,
+    treated_runs: week,
+    control_runs: week,
+  }
+
+  expect Design.new(Plan { ..plan, periods: 30 }) fails :impossible("a")
+
+  design = Design.new(plan)
+  lost: List<Int> = [0, 1, 7, 8, 14, 15, 21, 22]
+  expect design.excluded()
+    == lost.map(period => Exclusion { site: "a", period, reason: :never_clean })
+
+  exposures = design.exposures("a") else panic("a is in the plan")
+  for period, chances in exposures {
+    if not lost.has(period) { expect "{chances.control} {chances.treated}" == "1/2 1/2" }
+  }
 }
 
 fn expect_model_exclusions(plan: Plan) {

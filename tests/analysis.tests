@@ -75,6 +75,46 @@ test "a cycle, run limits and a blackout work together" {
   expect design.analyze(schedule, spoiled, 1, cycle: 3) == analysis
 }
 
+test "a freeze in the first period excludes a whole run, and an interval can have one end" {
+  runs = RunLimits { shortest: 2 }
+  design = Design.new(Plan {
+    sites: ["a", "b"],
+    periods: 5,
+    pattern: :back_and_forth,
+    lookback: 0,
+    blackouts: [Blackout { first: 0, last: 0, site: "b", kind: :no_switching }],
+    treated_runs: runs,
+    control_runs: runs,
+  })
+
+  schedule = schedule_of(design, ["###..", "..###"])
+  outcomes =
+    outcomes_from("a", 0, [7.0, 9.0, 8.0, 15.0, 12.0]) + outcomes_from("b", 2, [27.0, 30.0, 28.0])
+
+  estimate = design.estimate(schedule, outcomes)
+  expect estimate.effect.is_near(4.5, 1e-9) and estimate.unbiased_effect.is_near(20.25, 1e-9)
+
+  analysis = design.analyze(schedule, outcomes, 1, cycle: 2, confidence: 80)
+  expect analysis.adjusted_effect.to_fixed(4) == "-5.1145" and analysis.p_value == 4.0 / 14.0
+  expect analysis.interval.low.to_fixed(4) == "-6.1222" and analysis.interval.high == F64.infinity()
+  expect analysis.compared_schedules == 14 and excluded_in(analysis) == ["b0", "b1"]
+
+  // There are 18 schedules in all.
+  redraws = each(17, 18)
+  expect design.analyze(schedule, outcomes, 1, 2, redraws).is_exhaustive == (redraws == 18)
+}
+
+test "only a seed's low 64 bits count in an analysis" {
+  design = lone_site(12, 0)
+  schedule = schedule_of(design, ["#.#..#..###."])
+  outcomes = outcomes_from("a", 0, List.filled_by(12, period => F64(period)))
+
+  (seed, as_far) = each((5, 889.0), (-1, 916.0))
+  analysis = design.analyze(schedule, outcomes, seed, cycle: 1)
+  expect analysis.adjusted_effect.to_fixed(4) == "0.3333" and analysis.p_value == as_far / 1000.0
+  expect design.analyze(schedule, outcomes, (i128(1) << 64) + seed, cycle: 1) == analysis
+}
+
 test "six sites over two weeks of hours find an effect that builds over the lookback" {
   set_time_limit(120s)
   runs = RunLimits { shortest: 3, longest: 8 }

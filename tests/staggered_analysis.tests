@@ -2,7 +2,7 @@
 // taken for the effect.
 
 import random
-import switchback { Design, Outcome, Plan }
+import switchback { Analysis, Design, Outcome, Plan }
 import ./support/helpers {
   analysis_of, excluded_in, expect_same_but_for_rounding, figures, is_all_near, outcomes_from,
   schedule_of, tied_outcomes, without,
@@ -13,8 +13,6 @@ import ./support/wards { starts, waits, wards }
 
 type Cycle = Int where 1 <= it <= 9
 type Sites = Int where 1 <= it <= 4
-
-const redraws = 60
 
 test "staggered sites' levels and their trend are allowed for" {
   expect wards().estimate(starts(), waits()).effect.to_fixed(4) == "-604.0096"
@@ -55,7 +53,8 @@ test "staggered sites that start together are inseparable even with a cycle, but
   expect design.estimate(schedule, outcomes).effect.to_fixed(4) == "22.2973"
 }
 
-test "twelve staggered sites with a trend and a weekly cycle find the effect" {
+// The effect is -5, half of which comes a period late, and the outcomes have a trend.
+fn analyze_twelve_sites(cycle: Int?, redraws: Int) -> Analysis {
   sites = List.filled_by(12, at => "site {at}")
   design = Design.new(Plan { sites, periods: 56, pattern: :staggered, lookback: 1 })
   schedule = design.draw(1)
@@ -69,9 +68,28 @@ test "twelve staggered sites with a trend and a weekly cycle find the effect" {
     }
   }
 
-  analysis = design.analyze(schedule, outcomes, 2, cycle: 7)
+  design.analyze(schedule, outcomes, 2, cycle, redraws)
+}
+
+test "twelve staggered sites with a trend and a weekly cycle find the effect" {
+  analysis = analyze_twelve_sites(cycle: 7, redraws: 999)
   expect is_all_near(analysis, -5.0) and analysis.p_value == 1.0 / 1000.0
 }
+
+test "it takes 20 compared schedules to bound the effect at 95%" {
+  (redraws, compared, is_bounded) = each((1999, 2000, true), (19, 20, true), (18, 19, false))
+  analysis = analyze_twelve_sites(none, redraws)
+  expect analysis.adjusted_effect.is_near(-5.0, 1e-9)
+  expect analysis.compared_schedules == compared and analysis.p_value == 1.0 / F64(compared)
+  if is_bounded {
+    expect is_all_near(analysis, -5.0)
+  } else {
+    expect analysis.interval.low == -F64.infinity() and analysis.interval.high == F64.infinity()
+  }
+}
+
+// The generated tests below make many analyses.
+const few_redraws = 60
 
 fn roomy_design() -> Design {
   lookback = each(0, 1)
@@ -85,14 +103,14 @@ test "a constant that's added to one period changes only the rounding, whatever 
   design = roomy_design()
   schedule = design.draw(seed)
   outcomes = tied_outcomes(design.plan, seed, below: 4)
-  before = analysis_of(design, schedule, outcomes, 1, cycle, redraws) else return
+  before = analysis_of(design, schedule, outcomes, 1, cycle, few_redraws) else return
 
   for period in 0..design.plan.periods {
     shifted = outcomes.map(one => {
       Outcome { ..one, value: one.value + if one.period == period { 1000.1 } else { 0.0 } }
     })
 
-    after = analysis_of(design, schedule, shifted, 1, cycle, redraws)
+    after = analysis_of(design, schedule, shifted, 1, cycle, few_redraws)
       else panic("it's as separable as before")
     expect_same_but_for_rounding(after, before, effect_tolerance: 1e-9, end_tolerance: 1e-8)
   }
@@ -114,7 +132,7 @@ test "an adjusted effect is the true one, however the outcomes move over time" (
     })
   })
 
-  analysis = analysis_of(design, schedule, outcomes, 1, cycle, redraws) else return
+  analysis = analysis_of(design, schedule, outcomes, 1, cycle, few_redraws) else return
   expect analysis.adjusted_effect.is_near(-5.0, 1e-9)
 }
 
@@ -132,8 +150,8 @@ test "a cycle changes no answer and no refusal" (
   schedule = design.draw(seed)
   complete = tied_outcomes(plan, seed, below: 4)
   outcomes = each(complete, without(complete, plan.sites[0], 0))
-  without_cycle = design.analyze(schedule, outcomes, seed, none, redraws) catch problem {
-    _ = design.analyze(schedule, outcomes, seed, cycle, redraws) catch same {
+  without_cycle = design.analyze(schedule, outcomes, seed, none, few_redraws) catch problem {
+    _ = design.analyze(schedule, outcomes, seed, cycle, few_redraws) catch same {
       expect "{same}" == "{problem}"
       return
     }
@@ -141,7 +159,7 @@ test "a cycle changes no answer and no refusal" (
     panic("only the analysis with no cycle was refused")
   }
 
-  expect design.analyze(schedule, outcomes, seed, cycle, redraws) == without_cycle
+  expect design.analyze(schedule, outcomes, seed, cycle, few_redraws) == without_cycle
 }
 
 test "one site, or one link of them all, is always inseparable" (cycle: Cycle?, seed: Int) {
@@ -151,5 +169,5 @@ test "one site, or one link of them all, is always inseparable" (cycle: Cycle?, 
   )
 
   outcomes = tied_outcomes(design.plan, seed, below: 4)
-  expect analysis_of(design, design.draw(seed), outcomes, 1, cycle, redraws) is none
+  expect analysis_of(design, design.draw(seed), outcomes, 1, cycle, few_redraws) is none
 }
