@@ -316,8 +316,6 @@ pub fn Design.estimate(self, schedule: Schedule, outcomes: [Outcome]) -> Estimat
   spec control = @samples_under(:control, schedule, outcomes, @plan.sites.size)
   spec treated = @samples_under(:treated, schedule, outcomes, @plan.sites.size)
 
-  claim if succeeds { is_allowed(@plan, schedule) }
-
   // Which problem it reports, and the number in :one_sided, are only tested.
   claim succeeds
     == (is_allowed(@plan, schedule)

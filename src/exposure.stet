@@ -77,10 +77,7 @@ fn count_openings(calendar: Calendar) -> ByTreatment {
 
   var openings = ByTreatment {}
   for filled in 0..calendar.periods {
-    // Control has a right count for each shorter opening.
     invariant holds_openings(calendar, openings.control, :control, filled)
-
-    // So does the treatment.
     invariant holds_openings(calendar, openings.treated, :treated, filled)
 
     for at, next in Treatment.all {

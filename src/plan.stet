@@ -22,6 +22,8 @@ pub type BlackoutKind = no_treatment | no_switching
 // sites that are linked to one that it covers have to keep it too.
 pub data Blackout { first: Int, last: Int, site: Text? = none, kind: BlackoutKind = :no_treatment }
 
+// Whether the blackout names this site, or names none. It doesn't look at links. The package never
+// calls this itself, but it has to stay for the programs that do.
 pub fn Blackout.applies_to(self, site: Str) -> Bool {
   if @site is some(name) { name == site } else { true }
 }

@@ -44,7 +44,16 @@ proof fn following_leads_is_allowed(
   }
 }
 
-// What a site's standings say is what its allowed schedules do.
+// A site's standings include just the periods that its allowed schedules do.
+proof fn standings_include(design: Design, at: Int) {
+  require 0 <= at < design.plan.sites.size
+  claim every period, standing in design.standings_at(at) {
+    (standing is :included(_))
+      == (reason_to_exclude(design.plan, design.plan.sites[at], period) is none)
+  }
+}
+
+// So they give the same count of included periods, and need the same outcomes.
 proof fn standings_decide(design: Design, at: Int, schedule: Schedule, outcomes: [Outcome]) {
   require 0 <= at < design.plan.sites.size
 
@@ -59,9 +68,7 @@ proof fn standings_decide(design: Design, at: Int, schedule: Schedule, outcomes:
     values_at(plan, site, outcomes),
   ) == has_needed_outcomes(plan, site, schedule, outcomes)
 
-  prove every period, standing in own {
-    (standing is :included(_)) == (reason_to_exclude(plan, site, period) is none)
-  }
+  standings_include(design, at)
 }
 
 proof fn same_samples(
@@ -113,14 +120,6 @@ proof fn same_site_samples(
 
   if own.size > 0 {
     same_site_samples(treatment, own[..own.size - 1], marks, one, other)
-  }
-}
-
-proof fn standings_include(design: Design, at: Int) {
-  require 0 <= at < design.plan.sites.size
-  claim every period, standing in design.standings_at(at) {
-    (standing is :included(_))
-      == (reason_to_exclude(design.plan, design.plan.sites[at], period) is none)
   }
 }
 
