@@ -319,7 +319,7 @@ pub fn Design.estimate(self, schedule: Schedule, outcomes: [Outcome]) -> Estimat
   // Which problem it reports, and the number in :one_sided, are only tested.
   claim succeeds
     == (is_allowed(@plan, schedule)
-      and observations.fit_plan(outcomes, @plan)
+      and observations.are_valid(outcomes, @plan)
       and (every site in @plan.sites { has_needed_outcomes(@plan, site, schedule, outcomes) })
       and weighting.can_compare(included, control, treated))
 
@@ -376,7 +376,7 @@ pub fn Design.analyze(
 
   claim if succeeds {
     is_allowed(@plan, schedule)
-      and observations.fit_plan(outcomes, @plan)
+      and observations.are_valid(outcomes, @plan)
       and every site in @plan.sites { has_included_outcomes(@plan, site, outcomes) }
   }
 
@@ -399,7 +399,7 @@ fn Design.read_included(self, real: [List<Treatment>], outcomes: [Outcome]) -> L
     fails EstimateProblem {
   require real.size == @plan.sites.size, every row in real { row.size == @plan.periods }
   claim succeeds
-    == (observations.fit_plan(outcomes, @plan)
+    == (observations.are_valid(outcomes, @plan)
       and every site in @plan.sites { has_included_outcomes(@plan, site, outcomes) })
   claim if succeeds {
     identical(result, @readings_of(real, outcomes, @plan.sites.size))
@@ -429,7 +429,7 @@ pub proof fn unused_outcomes_change_nothing(
   one: [Outcome],
   other: [Outcome],
 ) {
-  require observations.fit_plan(one, design.plan), observations.fit_plan(other, design.plan)
+  require observations.are_valid(one, design.plan), observations.are_valid(other, design.plan)
   require agree_where_needed(design.plan, schedule, one, other)
   claim if design.estimate(schedule, one) returns first {
     design.estimate(schedule, other) returns second

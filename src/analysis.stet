@@ -39,19 +39,19 @@ AnalysisProblem is Shown {
   }
 }
 
-// `levels` is how many levels the periods have.
-pub type Options { pub readonly levels: Int, redraws: Int, confidence: Int }
-  where levels >= 1 and redraws >= 1 and 1 <= confidence <= 99
+// `level_count` is how many levels the periods have.
+pub type Options { pub readonly level_count: Int, redraws: Int, confidence: Int }
+  where level_count >= 1 and redraws >= 1 and 1 <= confidence <= 99
 
 pub fn Options.new(plan: Plan, cycle: Int?, redraws: Int, confidence: Int) -> Options
     fails AnalysisProblem {
   claim succeeds == ((cycle else 1) >= 1 and redraws >= 1 and 1 <= confidence <= 99)
-  claim if succeeds { result.levels == count_levels(plan, cycle) }
+  claim if succeeds { result.level_count == count_levels(plan, cycle) }
 
   if cycle is some(periods) and periods < 1 { fail :bad_cycle }
   if redraws < 1 { fail :bad_redraws }
   if not (1 <= confidence <= 99) { fail :bad_confidence }
-  Options { levels: count_levels(plan, cycle), redraws, confidence }
+  Options { level_count: count_levels(plan, cycle), redraws, confidence }
 }
 
 // With no cycle, or one that outlasts the trial, each period has its own level. So it does in a
@@ -79,14 +79,14 @@ pub fn analyze(
 ) -> Analysis fails EstimateProblem | AnalysisProblem {
   claim if succeeds { result.excluded == excluded }
   claim if succeeds {
-    effects_of(plan, real, readings, options.levels) returns _
-      and effects_of(plan, real, readings, options.levels) returns some(own)
+    effects_of(plan, real, readings, options.level_count) returns _
+      and effects_of(plan, real, readings, options.level_count) returns some(own)
       and identical(result.adjusted_effect, own.on_outcomes.value)
   }
 
   if readings.is_empty() { fail :all_excluded }
 
-  own = effects_of(plan, real, readings, options.levels) else fail :inseparable
+  own = effects_of(plan, real, readings, options.level_count) else fail :inseparable
 
   all = trials.count_up_to(options.redraws)
   others = all else options.redraws
@@ -97,7 +97,9 @@ pub fn analyze(
   var rng = random.stream(seed, redraw_stream)
   for number in 0..others {
     rows = if all is none { trials.draw(edit rng) } else { trials.numbered(number) }
-    if effects_of(plan, rows, readings, options.levels) is some(effects) { compared.push(effects) }
+    if effects_of(plan, rows, readings, options.level_count) is some(effects) {
+      compared.push(effects)
+    }
   }
 
   Analysis {
@@ -112,10 +114,14 @@ pub fn analyze(
 
 // Returns none if the schedule is inseparable. The p-value is only fair if the real schedule and
 // the others are treated alike, so they all come through here.
-pub fn effects_of(plan: Plan, rows: [List<Treatment>], readings: [Reading], cycle: Int) -> Effects?
-    fails EstimateProblem {
-  used = used_by(rows, readings, plan.lookback, cycle)
-  fitted = try Fit.new(Shape { sites: rows.size, levels: cycle }, used.cells, used.treatments)
+pub fn effects_of(
+  plan: Plan,
+  rows: [List<Treatment>],
+  readings: [Reading],
+  level_count: Int,
+) -> Effects? fails EstimateProblem {
+  used = used_by(rows, readings, plan.lookback, level_count)
+  fitted = try Fit.new(Shape { sites: rows.size, levels: level_count }, used.cells, used.treatments)
   Effects { on_outcomes: fitted.effect_on(used.outcomes), on_shares: fitted.effect_on(used.shares) }
 }
 
@@ -124,15 +130,15 @@ pub proof fn only_clean_readings_count(
   rows: [List<Treatment>],
   one: [Reading],
   other: [Reading],
-  cycle: Int,
+  level_count: Int,
 ) {
-  require plan.lookback >= 0, cycle >= 1
+  require plan.lookback >= 0, level_count >= 1
   require identical(clean_in(rows, one, plan.lookback), clean_in(rows, other, plan.lookback))
-  claim if effects_of(plan, rows, one, cycle) returns first {
-    if effects_of(plan, rows, other, cycle) returns second { identical(first, second) }
+  claim if effects_of(plan, rows, one, level_count) returns first {
+    if effects_of(plan, rows, other, level_count) returns second { identical(first, second) }
   }
 
-  prove if used_by(rows, one, plan.lookback, cycle) returns first {
-    if used_by(rows, other, plan.lookback, cycle) returns second { identical(first, second) }
+  prove if used_by(rows, one, plan.lookback, level_count) returns first {
+    if used_by(rows, other, plan.lookback, level_count) returns second { identical(first, second) }
   }
 }

@@ -99,8 +99,8 @@ pub fn Calendar.lengths_from(self, treatment: Treatment, first: Int) -> Lengths 
   claim never panics
 
   match treatment {
-    :treated => fit(@treated_runs, @treatable_from[first])
-    :control => fit(@control_runs, @periods - first)
+    :treated => lengths_within(@treated_runs, @treatable_from[first])
+    :control => lengths_within(@control_runs, @periods - first)
   }
 }
 
@@ -110,12 +110,12 @@ pub fn Calendar.lengths_through(self, treatment: Treatment, last: Int) -> Length
   claim never panics
 
   match treatment {
-    :treated => fit(@treated_runs, @treatable_through[last])
-    :control => fit(@control_runs, last + 1)
+    :treated => lengths_within(@treated_runs, @treatable_through[last])
+    :control => lengths_within(@control_runs, last + 1)
   }
 }
 
-fn fit(limits: RunLimits, room: Int) -> Lengths {
+fn lengths_within(limits: RunLimits, room: Int) -> Lengths {
   Lengths { shortest: limits.shortest, longest: min(limits.longest else room, room) }
 }
 

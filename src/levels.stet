@@ -2,7 +2,7 @@
 //
 // A level is a weighted mean of what the other levels leave of its values, so it can be replaced by
 // those. Whichever of the sites and the periods' levels there are more of are the *rows* of a
-// table, and are eliminated first. That leaves equations that link just the *columns*, so the time
+// table, and are eliminated first. That leaves equations in just the *columns*, so the time
 // grows in step with the table's longer side.
 
 import math
@@ -19,8 +19,8 @@ pub type Levels {
   sites_are_rows: Bool,
   // Each row's weight in each column.
   rows: Table,
-  // How strongly each column is linked to each later one, once the earlier ones are eliminated.
-  links: Table,
+  // How strongly each column is coupled to each later one, once the earlier ones are eliminated.
+  couplings: Table,
 }
 
 type Table { width: Size, weights: List<F64>, totals: List<F64> }
@@ -36,39 +36,39 @@ pub fn Levels.new(shape: Shape, cells: [Cell]) -> Levels {
   height = max(shape.sites, shape.levels)
   width = min(shape.sites, shape.levels)
 
-  var rows = Table.new(height, width), links = Table.new(width, width)
+  var rows = Table.new(height, width), couplings = Table.new(width, width)
   for cell in cells {
     (row, column) = place(cell, sites_are_rows)
     rows.line(row)[column] += cell.weight
   }
 
   for row in 0..height {
-    rows.totals[row] = eliminate(rows.line(row), edit links.weights)
+    rows.totals[row] = eliminate(rows.line(row), edit couplings.weights)
   }
 
   for column in 0..width {
-    linked = copy links.line(column)
-    links.totals[column] = eliminate(linked, edit links.weights)
+    coupled = copy couplings.line(column)
+    couplings.totals[column] = eliminate(coupled, edit couplings.weights)
   }
 
-  Levels { cells, sites_are_rows, rows, links }
+  Levels { cells, sites_are_rows, rows, couplings }
 }
 
 fn place(cell: Cell, sites_are_rows: Bool) -> (Int, Int) {
   if sites_are_rows { (cell.site, cell.level) } else { (cell.level, cell.site) }
 }
 
-// Links each pair of the columns that a level has weight in, and returns its total weight. Nothing
-// is subtracted, so no digits cancel, and the total of a level that nothing determines is
+// Couples each pair of the columns that a level has weight in, and returns its total weight.
+// Nothing is subtracted, so no digits cancel, and the total of a level that nothing determines is
 // exactly 0.
-simd fn eliminate(weights: [F64], edit links: [F64]) -> F64 {
+simd fn eliminate(weights: [F64], edit couplings: [F64]) -> F64 {
   var total = 0.0
   for weight in weights { total += weight }
 
   for column, weight in weights {
     if weight == 0.0 { continue }
     add_scaled(
-      edit links.chunk(column, weights.size)[column + 1..],
+      edit couplings.chunk(column, weights.size)[column + 1..],
       weights[column + 1..],
       weight / total,
     )
@@ -100,12 +100,13 @@ pub fn Levels.residuals(self, values: [F64]) -> List<F64> {
   }
 
   for column in 0..columns.size {
-    mean = @links.mean(column, columns[column])
-    add_scaled(edit columns, @links.line(column), mean)
+    mean = @couplings.mean(column, columns[column])
+    add_scaled(edit columns, @couplings.line(column), mean)
   }
 
   for column in reverse 0..columns.size {
-    columns[column] = @links.mean(column, columns[column] + math.dot(@links.line(column), columns))
+    columns[column] =
+      @couplings.mean(column, columns[column] + math.dot(@couplings.line(column), columns))
   }
 
   for row, edit sum in rows {

@@ -9,13 +9,13 @@ pub data Outcome { site: Text, period: Int, value: F64 }
 pub fn by_site_and_period(plan: Plan, outcomes: [Outcome]) -> List<List<F64?>>
     fails EstimateProblem {
   proved require is_valid(plan)
-  claim succeeds == fit_plan(outcomes, plan)
+  claim succeeds == are_valid(outcomes, plan)
   claim if succeeds { is_table_of(result, outcomes, plan) }
 
   positions = site_positions(plan)
   var observed = List.filled(plan.sites.size, List<F64?>.filled(plan.periods, none))
   for done, outcome in outcomes {
-    invariant fit_plan(outcomes[..done], plan) and is_table_of(observed, outcomes[..done], plan)
+    invariant are_valid(outcomes[..done], plan) and is_table_of(observed, outcomes[..done], plan)
 
     at = positions.get(outcome.site) else fail :unknown_period(outcome.site, outcome.period)
     edit slot =
@@ -28,7 +28,7 @@ pub fn by_site_and_period(plan: Plan, outcomes: [Outcome]) -> List<List<F64?>>
 }
 
 // Whether each outcome is for one of the plan's periods, and no period has two.
-pub spec fn fit_plan(outcomes: [Outcome], plan: Plan) -> Bool {
+pub spec fn are_valid(outcomes: [Outcome], plan: Plan) -> Bool {
   every at, outcome in outcomes {
     plan.sites.has(outcome.site)
       and 0 <= outcome.period < plan.periods

@@ -71,15 +71,21 @@ pub data Used {
   shares: List<F64> = [],
 }
 
-// `rows` has each site's treatments, which needn't be the real ones.
-pub fn used_by(rows: [List<Treatment>], readings: [Reading], lookback: Int, cycle: Int) -> Used {
-  require lookback >= 0, cycle >= 1
-  claim result.holds(clean_in(rows, readings, lookback), rows, cycle)
+// `rows` has each site's treatments, which needn't be the real ones. The periods take their levels
+// in turn, so each has its own if there are as many levels as periods.
+pub fn used_by(
+  rows: [List<Treatment>],
+  readings: [Reading],
+  lookback: Int,
+  level_count: Int,
+) -> Used {
+  require lookback >= 0, level_count >= 1
+  claim result.holds(clean_in(rows, readings, lookback), rows, level_count)
 
   marks = rows.map(row => clean.mark(row, lookback))
   var used = Used {}
   for done, reading in readings {
-    invariant used.holds(clean_in(rows, readings[..done], lookback), rows, cycle)
+    invariant used.holds(clean_in(rows, readings[..done], lookback), rows, level_count)
 
     treatment = marks[reading.site][reading.period] else continue
     chance = match treatment {
@@ -89,7 +95,7 @@ pub fn used_by(rows: [List<Treatment>], readings: [Reading], lookback: Int, cycl
 
     used.cells.push(Cell {
       site: reading.site,
-      level: reading.period % cycle,
+      level: reading.period % level_count,
       weight: 1.0 / chance,
     })
 
@@ -109,8 +115,13 @@ pub spec fn clean_in(rows: [List<Treatment>], readings: [Reading], lookback: Int
 }
 
 // Whether it has just these readings, each weighted by one over its chance of its treatment.
-pub spec fn Used.holds(self, readings: [Reading], rows: [List<Treatment>], cycle: Int) -> Bool {
-  cycle >= 1
+pub spec fn Used.holds(
+  self,
+  readings: [Reading],
+  rows: [List<Treatment>],
+  level_count: Int,
+) -> Bool {
+  level_count >= 1
     and @cells.size == readings.size
     and @treatments.size == readings.size
     and @outcomes.size == readings.size
@@ -119,7 +130,7 @@ pub spec fn Used.holds(self, readings: [Reading], rows: [List<Treatment>], cycle
       rows.get(reading.site) is some(row)
         and row.get(reading.period) == @treatments[at]
         and @cells[at].site == reading.site
-        and @cells[at].level == reading.period % cycle
+        and @cells[at].level == reading.period % level_count
         and identical(
           @cells[at].weight,
           1.0

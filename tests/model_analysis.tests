@@ -57,7 +57,7 @@ data Line { at_zero: F64, at_one: F64 }
 
 fn Line.at(self, effect: F64) -> F64 { @at_zero + effect * (@at_one - @at_zero) }
 
-fn line_of(plan: Plan, cycle: Int, included: [Included], rows: [List<Treatment>]) -> Line? {
+fn line_of(plan: Plan, level_count: Int, included: [Included], rows: [List<Treatment>]) -> Line? {
   used = included.filter_map(one => {
     given = rows[one.site][one.period]
     if not is_clean(rows[one.site], one.period, plan.lookback, given) { return none }
@@ -73,8 +73,8 @@ fn line_of(plan: Plan, cycle: Int, included: [Included], rows: [List<Treatment>]
     site => used.map(((one, _, scale)) => scale * F64(Int(one.site == site))),
   )
   by_level = List.filled_by(
-    cycle,
-    level => used.map(((one, _, scale)) => scale * F64(Int(one.period % cycle == level))),
+    level_count,
+    level => used.map(((one, _, scale)) => scale * F64(Int(one.period % level_count == level))),
   )
 
   var columns = List<List<F64>>()
