@@ -14,6 +14,7 @@ import ./src/exposure
 import ./src/links { Links, are_leads, linked_sites_have_one_lead, switching_with }
 import ./src/outcomes as observations
 import ./src/plan as plans
+import ./src/problems
 import ./src/readings { Reading }
 import ./src/rows { all_rows, each_row_is_listed_once }
 import ./src/rules
@@ -31,6 +32,7 @@ pub type Blackout = plans.Blackout
 pub type BlackoutKind = plans.BlackoutKind
 pub type RunLimits = plans.RunLimits
 pub type PlanProblem = plans.PlanProblem
+pub type ScheduleProblem = problems.ScheduleProblem
 pub type Breach = rules.Breach
 pub type Chance = exposure.Chance
 pub type Exposure = exposure.Exposure
@@ -38,32 +40,13 @@ pub type Exclusion = standings.Exclusion
 pub type ExclusionReason = standings.ExclusionReason
 pub type Outcome = observations.Outcome
 pub type Estimate = weighting.Estimate
-pub type EstimateProblem = weighting.EstimateProblem
+pub type EstimateProblem = problems.EstimateProblem
 pub type Analysis = analysis.Analysis
 pub type AnalysisProblem = analysis.AnalysisProblem
 pub type Interval = comparison.Interval
 
 // Each site's treatment in each period.
 pub type Schedule = Map<Text, List<Treatment>>
-
-pub type ScheduleProblem =
-  | missing_site(Text)
-  | unknown_site(Text)
-  | breach(Text, Breach)
-  // Two linked sites, and the first period in which they differ.
-  | broken_link(Text, Text, Int)
-
-ScheduleProblem is Shown {
-  fn text(self) -> Text {
-    match self {
-      :missing_site(site) => "the schedule leaves out {site}"
-      :unknown_site(site) => "the schedule has {site}, which isn't in the plan"
-      :breach(site, breach) => "the plan doesn't allow the schedule for {site}: {breach}"
-      :broken_link(one, other, period) =>
-        "{one} and {other} are linked, but differ in period {period}"
-    }
-  }
-}
 
 // A plan that's known to allow a schedule for every site.
 pub type Design {

@@ -6,10 +6,10 @@ import ./comparison { Effects, Interval }
 import ./fit { Fit }
 import ./levels { Shape }
 import ./plan { Plan, Treatment }
+import ./problems { EstimateProblem }
 import ./readings { Reading, clean_in, used_by }
 import ./standing { Exclusion }
 import ./trials { Trials }
-import ./weighting { EstimateProblem }
 
 pub data Analysis {
   // The effect that's left when each site's level and each period's level are allowed for.

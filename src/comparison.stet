@@ -3,7 +3,7 @@
 part proofs/comparison
 
 import ./fit { Rounded }
-import ./weighting { EstimateProblem }
+import ./problems { EstimateProblem }
 
 // One schedule's adjusted effects on the outcomes, and on the shares that were really treated. The
 // fit is linear, so when an effect E is tested, it gives on_outcomes - E * on_shares. The real

@@ -4,8 +4,8 @@
 
 import ./levels { Cell, Levels, Shape }
 import ./plan { Treatment }
+import ./problems { EstimateProblem }
 import ./separable { is_separable }
-import ./weighting { EstimateProblem }
 
 // A number, and how far rounding alone may have moved it.
 pub data Rounded { value: F64, error: F64 }

@@ -1,7 +1,7 @@
 // Sorts the user's outcomes by site and period.
 
 import ./plan { Plan, is_valid, site_positions }
-import ./weighting { EstimateProblem }
+import ./problems { EstimateProblem }
 
 // What was measured at a site in one period.
 pub data Outcome { site: Text, period: Int, value: F64 }

@@ -3,8 +3,8 @@
 import ./clean
 import ./levels { Cell }
 import ./plan { Treatment }
+import ./problems { EstimateProblem }
 import ./standing { Chances, Standing }
-import ./weighting { EstimateProblem }
 
 // One included period, at the site with this position in the plan.
 pub data Reading {

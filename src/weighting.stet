@@ -1,6 +1,7 @@
 // Weights the outcomes of clean periods into an estimated effect.
 
 import ./plan { Treatment }
+import ./problems { EstimateProblem }
 import ./standing { Exclusion, Standing }
 
 pub data Estimate {
@@ -16,32 +17,6 @@ pub data Estimate {
   treated_periods: Int,
   control_periods: Int,
   excluded: List<Exclusion>,
-}
-
-// A case with a Text and an Int names a site and a period.
-pub type EstimateProblem =
-  | unknown_period(Text, Int)
-  | repeated_outcome(Text, Int)
-  | missing_outcome(Text, Int)
-  | not_finite(Text, Int)
-  | all_excluded
-  // No included period was clean under one of the treatments, so there's nothing to compare. This
-  // holds what unbiased_effect would be, since an average over many draws has to count it.
-  | one_sided(F64)
-  | too_large
-
-EstimateProblem is Shown {
-  fn text(self) -> Text {
-    match self {
-      :unknown_period(site, period) => "the plan has no period {period} at {site}"
-      :repeated_outcome(site, period) => "period {period} at {site} has two outcomes"
-      :missing_outcome(site, period) => "period {period} at {site} is included, but has no outcome"
-      :not_finite(site, period) => "the outcome of period {period} at {site} isn't finite"
-      :all_excluded => "no period could ever be clean under both treatments"
-      :one_sided(_) => "this schedule doesn't have clean periods to compare for both treatments"
-      :too_large => "the weighted outcomes are too large for a float"
-    }
-  }
 }
 
 // An outcome that the estimate uses, and the chance that its period would be clean in this way.
