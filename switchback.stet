@@ -11,7 +11,7 @@ import ./src/calendar { Calendar }
 import ./src/clean
 import ./src/comparison
 import ./src/exposure
-import ./src/links { Links, are_leads, linked_sites_have_one_lead, switching_with }
+import ./src/links { Links, are_leads, find_break, linked_sites_have_one_lead, switching_with }
 import ./src/outcomes as observations
 import ./src/plan as plans
 import ./src/problems
@@ -220,34 +220,11 @@ pub fn Design.check(self, schedule: Schedule) fails ScheduleProblem {
     if not @position_of.has(site) { fail :unknown_site(site) }
   }
 
-  for link in @plan.links { check_link(link, schedule) }
-}
-
-fn check_link(link: [Text], schedule: Schedule) fails ScheduleProblem {
-  proved require link.size >= 1
-  proved require every site in link { schedule.has(site) }
-  claim succeeds == is_kept(link, schedule)
-
-  first = schedule[link[0]]
-  for site in link[1..] {
-    if find_difference(first, schedule[site]) is some(period) {
+  for link in @plan.links {
+    if find_break(link, schedule) is some((site, period)) {
       fail :broken_link(link[0], site, period)
     }
   }
-}
-
-fn find_difference(one: [Treatment], other: [Treatment]) -> Int? {
-  require one.size == other.size
-  claim (result is none) == (one == other)
-  claim if result is some(period) {
-    0 <= period < one.size and one[period] != other[period] and one[..period] == other[..period]
-  }
-
-  for period, treatment in one {
-    if other[period] != treatment { return period }
-  }
-
-  none
 }
 
 // Returns, for each of a site's periods, the treatment that it's clean under, or none if it isn't

@@ -1,7 +1,8 @@
-// Says which sites switch together. A site's *lead* is the first of its link's sites in the plan's
-// order, or itself if it's in no link. Only the leads are drawn, and the other sites follow them.
+// Says which sites switch together, and finds where a schedule parts them. A site's *lead* is the
+// first of its link's sites in the plan's order, or itself if it's in no link. Only the leads are
+// drawn, and the other sites follow them.
 
-import ./plan { Plan, is_valid }
+import ./plan { Plan, Treatment, is_valid }
 
 pub type Links {
   // The position of each linked site's link, in the plan's list.
@@ -63,6 +64,35 @@ pub fn Links.sites_with(self, plan: Plan, site: Str) -> List<Text> {
   claim result == switching_with(plan, site)
 
   if @link_of.get(site) is some(link) { plan.links[link] } else { [site] }
+}
+
+// Returns the first of the link's sites whose treatments differ from those of the one that it names
+// first, and the first period in which those two do.
+pub fn find_break(link: [Text], schedule: Map<Text, List<Treatment>>) -> (Text, Int)? {
+  proved require link.size >= 1
+  proved require every site in link { schedule.has(site) }
+  claim (result is none) == every site in link { schedule.get(site) == schedule.get(link[0]) }
+
+  first = schedule[link[0]]
+  for site in link[1..] {
+    if find_difference(first, schedule[site]) is some(period) { return (site, period) }
+  }
+
+  none
+}
+
+fn find_difference(one: [Treatment], other: [Treatment]) -> Int? {
+  require one.size == other.size
+  claim (result is none) == (one == other)
+  claim if result is some(period) {
+    0 <= period < one.size and one[period] != other[period] and one[..period] == other[..period]
+  }
+
+  for period, treatment in one {
+    if other[period] != treatment { return period }
+  }
+
+  none
 }
 
 // A site's link, or just the site if it's in none.
