@@ -4,19 +4,17 @@ pub module
 
 part src/proofs/switchback
 
-import random
 import ./src/analysis
 import ./src/blackouts { Blackouts }
-import ./src/calendar { Calendar }
 import ./src/clean
 import ./src/comparison
 import ./src/exposure
-import ./src/links { Links, are_leads, find_break, linked_sites_have_one_lead, switching_with }
+import ./src/grouping { Grouping, is_drawn }
+import ./src/links { are_leads, find_break, linked_sites_have_one_lead }
 import ./src/outcomes as observations
 import ./src/plan as plans
 import ./src/problems
 import ./src/readings { Reading }
-import ./src/rows { all_rows, each_row_is_listed_once }
 import ./src/rules
 import ./src/schedules { Schedules }
 import ./src/standing as standings { Standing }
@@ -49,30 +47,9 @@ pub type Interval = comparison.Interval
 pub type Schedule = Map<Text, List<Treatment>>
 
 // A plan that's known to allow a schedule for every site.
-pub type Design {
-  pub readonly plan: Plan,
-  position_of: Map<Text, Int>,
-  groups: List<Group>,
-  // For each of the plan's sites, the position of its group.
-  group_of: List<Int>,
-  // And the position of the site that it follows, which is its own if it's drawn itself.
-  lead_of: List<Int>,
-}
-  claim plans.is_valid(@plan) and @group_of.size == @plan.sites.size
-  claim plans.are_positions(@position_of, @plan.sites) and are_leads(@lead_of, @plan)
-  claim every at, site in @plan.sites {
-    0 <= @group_of[at] < @groups.size and @groups[@group_of[at]].is_for(@plan, site)
-  }
-  claim every at, position in @group_of {
-    0 <= position < @groups.size and @groups[position].members.has(@lead_of[at])
-  }
-  claim every group in @groups { is_shared(group.calendar, @plan, group.members) }
-
-// The sites that have one calendar, by their positions in the plan. A link is listed by its lead
-// alone. Exact counts take memory in proportion to the square of the periods, so they aren't kept.
-// A call that needs them works them out for one group at a time, except that an analysis needs them
-// all at once.
-type Group { calendar: Calendar, members: List<Int>, standings: List<Standing> }
+pub type Design { pub readonly plan: Plan, position_of: Map<Text, Int>, grouping: Grouping }
+  claim plans.is_valid(@plan) and plans.are_positions(@position_of, @plan.sites)
+  claim @grouping.is_of(@plan)
 
 pub fn Design.new(plan: Plan) -> Design fails PlanProblem {
   claim if succeeds { identical(result.plan, plan) }
@@ -83,81 +60,8 @@ pub fn Design.new(plan: Plan) -> Design fails PlanProblem {
       and every site in plan.sites { rules.allowed_rows(plan, site).size > 0 })
 
   plans.validate(plan)
-
-  links = Links.new(plan)
-  sharing = leads_by_calendar(plan, links)
-  var groups = List<Group>(), group_of = List.filled(plan.sites.size, 0)
-  for calendar, members in sharing {
-    invariant every made in groups { is_shared(made.calendar, plan, made.members) }
-    invariant every done, sites in sharing {
-      if not _rest.has(done) {
-        every at in sites {
-          0 <= group_of[at] < groups.size
-            and groups[group_of[at]].is_for(plan, plan.sites[at])
-            and groups[group_of[at]].members.has(at)
-        }
-      }
-    }
-
-    schedules = Schedules.new(calendar)
-    if schedules.count().is_zero() {
-      site = plan.sites[members[0]]
-      if links.link_of.get(site) is some(link) { fail :impossible_link(link) }
-      fail :impossible(site)
-    }
-
-    group = Group { calendar, members, standings: standings.by_period(schedules, plan.lookback) }
-
-    spec before = group_of
-    for at, member in members {
-      invariant every site, position in group_of {
-        position == if members[..at].has(site) { groups.size } else { before[site] }
-      }
-
-      group_of[member] = groups.size
-    }
-
-    groups.push(group)
-  }
-
-  Design {
-    plan,
-    position_of: plans.site_positions(plan),
-    groups,
-    group_of: links.lead_of.map(lead => group_of[lead]),
-    lead_of: links.lead_of,
-  }
-}
-
-// Leads are given by their positions in the plan. A link's calendar is only made once, since making
-// it for each of the link's sites would take time in proportion to the square of their number.
-fn leads_by_calendar(plan: Plan, links: Links) -> Map<Calendar, List<Int>> {
-  proved require plans.is_valid(plan), links.are_of(plan)
-  claim every lead in links.lead_of {
-    any _, members in result { members.has(lead) }
-  }
-
-  claim every calendar, members in result {
-    members.size > 0 and is_shared(calendar, plan, members)
-  }
-
-  blackouts = Blackouts.new(plan)
-  var sharing = Map<Calendar, List<Int>>()
-  for at, site in plan.sites {
-    invariant every done in 0..at {
-      any _, members in sharing { members.has(links.lead_of[done]) }
-    }
-
-    invariant every calendar, members in sharing {
-      members.size > 0 and is_shared(calendar, plan, members)
-    }
-
-    if links.lead_of[at] != at { continue }
-    calendar = Calendar.new(plan, blackouts, links.sites_with(plan, site))
-    sharing.get_or_insert(calendar, []).push(at)
-  }
-
-  sharing
+  grouping = Grouping.new(plan)
+  Design { plan, position_of: plans.site_positions(plan), grouping }
 }
 
 // Draws a schedule for each link, and each site that's in none. Each is drawn independently, from
@@ -167,36 +71,17 @@ pub fn Design.draw(self, seed: i128) -> Schedule {
   claim is_allowed(@plan, result)
   claim result.keys() == @plan.sites
 
-  var drawn = List.filled(@plan.sites.size, List<Treatment>())
-  for position, group in @groups {
-    invariant every at, lead in @lead_of {
-      if @group_of[at] < position { is_drawn(@plan, lead, drawn) }
-    }
-
-    schedules = Schedules.new(group.calendar)
-    for done, member in group.members {
-      invariant every at, lead in @lead_of {
-        if @group_of[at] < position or group.members[..done].has(lead) {
-          is_drawn(@plan, lead, drawn)
-        }
-      }
-
-      var rng = random.stream(seed, member)
-      treatments = schedules.draw(edit rng)
-      proof is_among_the_rows(group.calendar, @plan, @plan.sites[member], treatments)
-      drawn[member] = treatments
-    }
-  }
-
+  drawn = @grouping.draw_leads(@plan, seed)
+  lead_of = @grouping.lead_of
   var schedule = Schedule()
   for at, site in @plan.sites {
     invariant schedule.keys() == @plan.sites[..at]
-    invariant every done in 0..at { schedule.get(@plan.sites[done]) == drawn[@lead_of[done]] }
+    invariant every done in 0..at { schedule.get(@plan.sites[done]) == drawn[lead_of[done]] }
 
-    schedule[site] = drawn[@lead_of[at]]
+    schedule[site] = drawn[lead_of[at]]
   }
 
-  proof following_leads_is_allowed(@plan, @lead_of, drawn, schedule)
+  proof following_leads_is_allowed(@plan, lead_of, drawn, schedule)
 
   // So the check never fails. It's cheap, and stays as a second line of defense.
   prove is_allowed(@plan, schedule)
@@ -249,7 +134,7 @@ pub fn Design.exposures(self, site: Str) -> List<Exposure>? {
   }
 
   at = try @position_of.get(site)
-  exposure.by_period(Schedules.new(@groups[@group_of[at]].calendar), @plan.lookback)
+  exposure.by_period(Schedules.new(@grouping.group_at(at).calendar), @plan.lookback)
 }
 
 // Lists the periods that no estimate covers, since they could never be clean under both treatments.
@@ -261,7 +146,7 @@ pub fn Design.excluded(self) -> List<Exclusion> {
   for at, site in @plan.sites {
     invariant lists_exclusions(excluded, @plan, @plan.sites[..at])
 
-    excluded.append(standings.exclusions(site, @groups[@group_of[at]].standings))
+    excluded.append(standings.exclusions(site, @grouping.group_at(at).standings))
   }
 
   excluded
@@ -310,7 +195,7 @@ pub fn Design.estimate(self, schedule: Schedule, outcomes: [Outcome]) -> Estimat
     prove marks == marks_at(@plan, site, schedule)
     prove identical(observed[at], values_at(@plan, site, outcomes))
     proof standings_decide(self, at, schedule, outcomes)
-    totals.add_site(site, @groups[@group_of[at]].standings, marks, observed[at])
+    totals.add_site(site, @grouping.group_at(at).standings, marks, observed[at])
   }
 
   totals.estimate(@excluded())
@@ -350,8 +235,7 @@ pub fn Design.analyze(
   real = @plan.sites.map(site => schedule.get(site) else panic("a checked schedule has every site"))
   prove identical(real, rows_of(@plan, schedule))
   included = @read_included(real, outcomes)
-  trials = Trials.new(@groups.map(group => group.calendar), @group_of, @lead_of)
-  analysis.analyze(@plan, trials, real, included, seed, options, @excluded())
+  analysis.analyze(@plan, Trials.new(@grouping), real, included, seed, options, @excluded())
 }
 
 // `real` has each site's treatments, in the plan's order.
@@ -374,7 +258,7 @@ fn Design.read_included(self, real: [List<Treatment>], outcomes: [Outcome]) -> L
     proof standings_include(self, at)
     shares = readings.treated_shares(real[at], @plan.lookback)
     included.append(
-      readings.at_site(site, at, @groups[@group_of[at]].standings, shares, observed[at])
+      readings.at_site(site, at, @grouping.group_at(at).standings, shares, observed[at])
     )
   }
 
@@ -656,7 +540,7 @@ spec fn Design.standings_at(self, at: Int) -> [Standing] {
   claim result.size == @plan.periods
   claim standings.are_right(result, rules.allowed_rows(@plan, @plan.sites[at]), @plan.lookback)
 
-  @groups[@group_of[at]].standings
+  @grouping.group_at(at).standings
 }
 
 spec fn mark_at(plan: Plan, site: Str, period: Int, schedule: Schedule) -> Treatment? {
@@ -669,22 +553,4 @@ spec fn marks_at(plan: Plan, site: Str, schedule: Schedule) -> [Treatment?] {
 
 spec fn values_at(plan: Plan, site: Str, outcomes: [Outcome]) -> [F64?] {
   range_list(0, plan.periods).map(period => observations.value_at(outcomes, site, period))
-}
-
-// Whether the group has this site's schedules, of which there are some, and its standings.
-spec fn Group.is_for(self, plan: Plan, site: Str) -> Bool {
-  rows = rules.allowed_rows(plan, site)
-  rows.size > 0
-    and @calendar.rows() == rows
-    and @standings.size == plan.periods
-    and standings.are_right(@standings, rows, plan.lookback)
-}
-
-// Whether the calendar is that of the sites at these positions.
-spec fn is_shared(calendar: Calendar, plan: Plan, members: [Int]) -> Bool {
-  every at in members {
-    0 <= at < plan.sites.size
-      and calendar.periods == plan.periods
-      and calendar.rows() == rules.allowed_rows(plan, plan.sites[at])
-  }
 }

@@ -2,23 +2,21 @@
 
 import big { Nat }
 import random { Rng }
-import ./calendar { Calendar }
+import ./grouping { Grouping }
 import ./plan { Treatment }
 import ./schedules { Schedules }
 
-// A whole trial needs every site's counts at once, so this holds those of all the calendars.
-pub type Trials { by_calendar: List<Schedules>, calendar_of: List<Int>, lead_of: List<Int> }
+// A whole trial needs every site's counts at once, so this holds those of all the groups.
+pub type Trials { grouping: read Grouping, by_group: List<Schedules> }
 
-// `calendar_of` has the position of each site's calendar. Each has to allow some schedule.
-// `lead_of` has the position of the site that each follows, which is an earlier one or itself.
-pub fn Trials.new(calendars: [Calendar], calendar_of: [Int], lead_of: [Int]) -> Trials {
-  Trials { by_calendar: calendars.map(calendar => Schedules.new(calendar)), calendar_of, lead_of }
+pub fn Trials.new(grouping: Grouping) -> Trials {
+  Trials { grouping, by_group: grouping.groups.map(group => Schedules.new(group.calendar)) }
 }
 
 // Returns how many schedules there are, or none if that's more than `most`.
 pub fn Trials.count_up_to(self, most: Int) -> Int? {
   var count = 1
-  for site, lead in @lead_of {
+  for site, lead in @grouping.lead_of {
     if lead != site { continue }
     count = try count.checked_mul(try small_count(@schedules_at(site)))
     if count > most { return none }
@@ -48,11 +46,11 @@ pub fn Trials.draw(self, edit rng: Rng) -> List<List<Treatment>> {
 // Chooses each lead's row in turn, and gives it to the sites that follow that lead.
 fn Trials.rows_by(self, choose: fn(Schedules) -> List<Treatment>) -> List<List<Treatment>> {
   var rows = List<List<Treatment>>()
-  for site, lead in @lead_of {
+  for site, lead in @grouping.lead_of {
     rows.push(if lead == site { choose(@schedules_at(site)) } else { rows[lead] })
   }
 
   rows
 }
 
-fn Trials.schedules_at(self, site: Int) -> read Schedules { @by_calendar[@calendar_of[site]] }
+fn Trials.schedules_at(self, site: Int) -> read Schedules { @by_group[@grouping.group_of[site]] }

@@ -1,6 +1,4 @@
 import random
-import ./blackouts { Blackouts }
-import ./links { Links }
 import ./plan { Blackout, Plan, RunLimits }
 import ../tests/support/helpers { expect_equally_often }
 import ../tests/support/model { whole_trials }
@@ -15,14 +13,6 @@ const three_sites = Plan {
   treated_runs: RunLimits { shortest: 2 },
 }
 
-fn trials_of(plan: Plan) -> Trials {
-  Trials.new(
-    ["b", "a"].map(site => Calendar.new(plan, Blackouts.new(plan), [site])),
-    [1, 0, 1],
-    Links.new(plan).lead_of,
-  )
-}
-
 // Linking a and c leaves 4 * 2 of the 32.
 fn with_count(is_linked: Bool) -> (Plan, Int) {
   if is_linked { (Plan { ..three_sites, links: [["c", "a"]] }, 8) } else { (three_sites, 32) }
@@ -30,25 +20,28 @@ fn with_count(is_linked: Bool) -> (Plan, Int) {
 
 test "the schedules are counted up to a limit, and including it" {
   (plan, count) = with_count(each(false, true))
-  trials = trials_of(plan)
+  grouping = Grouping.new(plan)
+  trials = Trials.new(grouping)
   expect trials.count_up_to(count) == count and trials.count_up_to(count - 1) is none
 }
 
 test "a count that outgrows an Int is above any limit" {
   plan = Plan { ..three_sites, periods: each(22, 63, 64, 200), treated_runs: RunLimits {} }
-  expect trials_of(plan).count_up_to(Int.max_value()) is none
+  expect Trials.new(Grouping.new(plan)).count_up_to(Int.max_value()) is none
 }
 
 test "the numbers give each of the model's schedules once" {
   (plan, count) = with_count(each(false, true))
-  trials = trials_of(plan)
+  grouping = Grouping.new(plan)
+  trials = Trials.new(grouping)
   expect Set.of(List.filled_by(count, number => trials.numbered(number)))
     == Set.of(whole_trials(plan))
 }
 
 test "each of the model's schedules is drawn as often" {
   (plan, _) = with_count(each(false, true))
-  trials = trials_of(plan)
+  grouping = Grouping.new(plan)
+  trials = Trials.new(grouping)
   var rng = random.new(1)
   expect_equally_often(whole_trials(plan), margin: 55, _ => trials.draw(edit rng))
 }

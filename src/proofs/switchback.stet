@@ -2,23 +2,6 @@
 
 part of switchback
 
-spec fn is_drawn(plan: Plan, at: Int, drawn: [List<Treatment>]) -> Bool {
-  plan.sites.get(at) is some(site)
-    and drawn.get(at) is some(treatments)
-    and rules.suits_all(plan, switching_with(plan, site), treatments)
-}
-
-proof fn is_among_the_rows(calendar: Calendar, plan: Plan, site: Str, row: [Treatment]) {
-  require calendar.rows() == rules.allowed_rows(plan, site)
-  require row.size == calendar.periods, calendar.allows(0, row)
-  claim rules.suits_all(plan, switching_with(plan, site), row)
-
-  each_row_is_listed_once(row)
-
-  // Without this step, some callers only find the proof by a long search.
-  prove all_rows(calendar.periods).has(row)
-}
-
 proof fn following_leads_is_allowed(
   plan: Plan,
   lead_of: [Int],
