@@ -1,8 +1,11 @@
 // Randomized schedules for trials in which a whole site gets one treatment at a time.
+//
+// This file has the package's types and its eight calls. The terms that their claims use are in
+// src/terms.stet, and the theorems that compare two calls are in src/theorems.stet.
 
 pub module
 
-part src/proofs/switchback
+part src/included, src/terms, src/theorems, src/proofs/switchback
 
 import ./src/analysis
 import ./src/blackouts { Blackouts }
@@ -21,8 +24,6 @@ import ./src/standing as standings { Standing }
 import ./src/trials { Trials }
 import ./src/weighting { Totals }
 
-pub type Sample = weighting.Sample
-
 pub type Plan = plans.Plan
 pub type Pattern = plans.Pattern
 pub type Treatment = plans.Treatment
@@ -38,6 +39,7 @@ pub type Exclusion = standings.Exclusion
 pub type ExclusionReason = standings.ExclusionReason
 pub type Outcome = observations.Outcome
 pub type Estimate = weighting.Estimate
+pub type Sample = weighting.Sample
 pub type EstimateProblem = problems.EstimateProblem
 pub type Analysis = analysis.Analysis
 pub type AnalysisProblem = analysis.AnalysisProblem
@@ -236,321 +238,4 @@ pub fn Design.analyze(
   prove identical(real, rows_of(@plan, schedule))
   included = @read_included(real, outcomes)
   analysis.analyze(@plan, Trials.new(@grouping), real, included, seed, options, @excluded())
-}
-
-// `real` has each site's treatments, in the plan's order.
-fn Design.read_included(self, real: [List<Treatment>], outcomes: [Outcome]) -> List<Reading>
-    fails EstimateProblem {
-  require real.size == @plan.sites.size, every row in real { row.size == @plan.periods }
-  claim succeeds
-    == (observations.are_valid(outcomes, @plan)
-      and every site in @plan.sites { has_included_outcomes(@plan, site, outcomes) })
-  claim if succeeds {
-    identical(result, @readings_of(real, outcomes, @plan.sites.size))
-  }
-
-  observed = observations.by_site_and_period(@plan, outcomes)
-  var included = List<Reading>()
-  for at, site in @plan.sites {
-    invariant every done in @plan.sites[..at] { has_included_outcomes(@plan, done, outcomes) }
-
-    prove identical(observed[at], values_at(@plan, site, outcomes))
-    proof standings_include(self, at)
-    shares = readings.treated_shares(real[at], @plan.lookback)
-    included.append(
-      readings.at_site(site, at, @grouping.group_at(at).standings, shares, observed[at])
-    )
-  }
-
-  included
-}
-
-// Whether an excluded or unclean period has an outcome, and what it is, can't move the estimate or
-// stop it. A second outcome for such a period is still refused.
-pub proof fn unused_outcomes_change_nothing(
-  design: Design,
-  schedule: Schedule,
-  one: [Outcome],
-  other: [Outcome],
-) {
-  require observations.are_valid(one, design.plan), observations.are_valid(other, design.plan)
-  require agree_where_needed(design.plan, schedule, one, other)
-  claim if design.estimate(schedule, one) returns first {
-    design.estimate(schedule, other) returns second
-      and identical(first.effect, second.effect)
-      and identical(first.unbiased_effect, second.unbiased_effect)
-  }
-
-  same_samples(design, :control, schedule, one, other, design.plan.sites.size)
-  same_samples(design, :treated, schedule, one, other, design.plan.sites.size)
-}
-
-// Whether an excluded period has an outcome, and what it is, can't change an analysis.
-pub proof fn excluded_outcomes_change_no_analysis(
-  design: Design,
-  schedule: Schedule,
-  one: [Outcome],
-  other: [Outcome],
-  seed: i128,
-  cycle: Int?,
-  redraws: Int,
-  confidence: Int,
-) {
-  require agree_where_included(design.plan, one, other)
-  claim if design.analyze(schedule, one, seed, cycle, redraws, confidence) returns first {
-    if design.analyze(schedule, other, seed, cycle, redraws, confidence) returns second {
-      identical(first, second)
-    }
-  }
-
-  same_readings(design, rows_of(design.plan, schedule), one, other, design.plan.sites.size)
-}
-
-// Nor can an unclean period's outcome move the adjusted effect.
-pub proof fn unclean_outcomes_keep_the_adjusted_effect(
-  design: Design,
-  schedule: Schedule,
-  one: [Outcome],
-  other: [Outcome],
-  seed: i128,
-  cycle: Int?,
-  redraws: Int,
-  confidence: Int,
-) {
-  require agree_where_needed(design.plan, schedule, one, other)
-  claim if design.analyze(schedule, one, seed, cycle, redraws, confidence) returns first {
-    if design.analyze(schedule, other, seed, cycle, redraws, confidence) returns second {
-      identical(first.adjusted_effect, second.adjusted_effect)
-    }
-  }
-
-  if design.analyze(schedule, one, seed, cycle, redraws, confidence) returns first {
-    if design.analyze(schedule, other, seed, cycle, redraws, confidence) returns second {
-      same_adjusted_effect(
-        design, schedule, one, other, cycle, first.adjusted_effect, second.adjusted_effect,
-      )
-    }
-  }
-}
-
-// In a staggered trial, a cycle of 1 or more gets an analysis just when no cycle does, and the same
-// one.
-pub proof fn a_cycle_changes_no_staggered_analysis(
-  design: Design,
-  schedule: Schedule,
-  outcomes: [Outcome],
-  seed: i128,
-  cycle: Int,
-  redraws: Int,
-  confidence: Int,
-) {
-  require design.plan.pattern == :staggered, cycle >= 1
-  claim if design.analyze(schedule, outcomes, seed, none, redraws, confidence) returns first {
-    design.analyze(schedule, outcomes, seed, cycle, redraws, confidence) returns second
-      and identical(first, second)
-  }
-
-  claim if design.analyze(schedule, outcomes, seed, cycle, redraws, confidence) returns _ {
-    design.analyze(schedule, outcomes, seed, none, redraws, confidence) returns _
-  }
-}
-
-pub spec fn agree_where_included(plan: Plan, one: [Outcome], other: [Outcome]) -> Bool {
-  every site in plan.sites {
-    every period in 0..plan.periods {
-      if reason_to_exclude(plan, site, period) is none {
-        identical(
-          observations.value_at(one, site, period),
-          observations.value_at(other, site, period),
-        )
-      }
-    }
-  }
-}
-
-pub spec fn agree_where_needed(
-  plan: Plan,
-  schedule: Schedule,
-  one: [Outcome],
-  other: [Outcome],
-) -> Bool {
-  every site in plan.sites {
-    every period in 0..plan.periods {
-      if is_needed(plan, site, period, schedule) {
-        identical(
-          observations.value_at(one, site, period),
-          observations.value_at(other, site, period),
-        )
-      }
-    }
-  }
-}
-
-// Whether the schedule has just the plan's sites, each of them keeps the plan's rules, and linked
-// sites are the same.
-pub spec fn is_allowed(plan: Plan, schedule: Schedule) -> Bool {
-  (every site in plan.sites {
-    schedule.get(site) is some(treatments) and rules.keeps_rules(plan, site, treatments)
-  })
-    and (every site, _ in schedule { plan.sites.has(site) })
-    and every link in plan.links { is_kept(link, schedule) }
-}
-
-pub spec fn is_kept(link: [Text], schedule: Schedule) -> Bool {
-  opaque
-
-  every one in link {
-    every other in link { schedule.get(one) == schedule.get(other) }
-  }
-}
-
-// Why the plan excludes a site's period, or none if it could be clean under both treatments.
-pub spec fn reason_to_exclude(plan: Plan, site: Str, period: Int) -> ExclusionReason? {
-  standings.reason_to_exclude(rules.allowed_rows(plan, site), period, plan.lookback)
-}
-
-// Whether the list has each period that's excluded at these sites, once and with its reason, and
-// has nothing else.
-pub spec fn lists_exclusions(list: [Exclusion], plan: Plan, sites: [Text]) -> Bool {
-  (every listed in list {
-    sites.has(listed.site)
-      and 0 <= listed.period < plan.periods
-      and reason_to_exclude(plan, listed.site, listed.period) == listed.reason
-  })
-    and (every site in sites {
-      every period in 0..plan.periods {
-        if reason_to_exclude(plan, site, period) is not none {
-          list.any(listed => listed.site == site and listed.period == period)
-        }
-      }
-    })
-    and every later in 0..list.size {
-      every earlier in 0..later {
-        if list[earlier].site == list[later].site { list[earlier].period < list[later].period }
-      }
-    }
-}
-
-pub spec fn count_included(plan: Plan, sites: [Text]) -> Int {
-  sites.sum(
-    site => range_list(0, plan.periods)
-      .count(period => reason_to_exclude(plan, site, period) is none)
-  )
-}
-
-// Whether the estimate uses a period's outcome, which it does if it's included and clean.
-pub spec fn is_needed(plan: Plan, site: Str, period: Int, schedule: Schedule) -> Bool {
-  reason_to_exclude(plan, site, period) is none
-    and mark_at(plan, site, period, schedule) is not none
-}
-
-pub spec fn has_needed_outcomes(
-  plan: Plan,
-  site: Str,
-  schedule: Schedule,
-  outcomes: [Outcome],
-) -> Bool {
-  every period in 0..plan.periods {
-    if is_needed(plan, site, period, schedule) {
-      observations.value_at(outcomes, site, period) is some(value) and value.is_finite()
-    }
-  }
-}
-
-pub spec fn has_included_outcomes(plan: Plan, site: Str, outcomes: [Outcome]) -> Bool {
-  every period in 0..plan.periods {
-    if reason_to_exclude(plan, site, period) is none {
-      observations.value_at(outcomes, site, period) is some(value) and value.is_finite()
-    }
-  }
-}
-
-// Whether it's what the fit gives for this schedule, from the included periods.
-pub spec fn Design.is_adjusted_effect(
-  self,
-  effect: F64,
-  schedule: Schedule,
-  outcomes: [Outcome],
-  cycle: Int?,
-) -> Bool {
-  rows = rows_of(@plan, schedule)
-  levels = levels_of(@plan, cycle)
-  is_allowed(@plan, schedule)
-    and levels >= 1
-    and @read_included(rows, outcomes) returns _
-    and @read_included(rows, outcomes) returns included
-    and analysis.effects_of(@plan, rows, included, levels) returns _
-    and analysis.effects_of(@plan, rows, included, levels) returns some(own)
-    and identical(effect, own.on_outcomes.value)
-}
-
-// How many levels the periods have. Only a back-and-forth trial uses its cycle.
-spec fn levels_of(plan: Plan, cycle: Int?) -> Int {
-  if plan.pattern == :back_and_forth and cycle is some(length) and length < plan.periods {
-    length
-  } else {
-    plan.periods
-  }
-}
-
-// What an analysis reads at the plan's first few sites.
-spec fn Design.readings_of(
-  self,
-  real: [List<Treatment>],
-  outcomes: [Outcome],
-  sites: Int,
-) -> [Reading] {
-  if not (1 <= sites <= @plan.sites.size) { return [] }
-
-  @readings_of(real, outcomes, sites - 1) + readings.readings_of(
-    sites - 1,
-    @standings_at(sites - 1),
-    readings.shares_of(real.get(sites - 1) else [], @plan.lookback),
-    values_at(@plan, @plan.sites[sites - 1], outcomes),
-  )
-}
-
-spec fn rows_of(plan: Plan, schedule: Schedule) -> [List<Treatment>] {
-  plan.sites.map(site => schedule.get(site) else [])
-}
-
-// The outcomes that are used for this treatment at the plan's first few sites, with their chances.
-pub spec fn Design.samples_under(
-  self,
-  treatment: Treatment,
-  schedule: Schedule,
-  outcomes: [Outcome],
-  sites: Int,
-) -> [Sample] {
-  if not (1 <= sites <= @plan.sites.size) { return [] }
-
-  site = @plan.sites[sites - 1]
-  @samples_under(treatment, schedule, outcomes, sites - 1) + weighting.samples_under(
-    treatment,
-    @standings_at(sites - 1),
-    marks_at(@plan, site, schedule),
-    values_at(@plan, site, outcomes),
-  )
-}
-
-spec fn Design.standings_at(self, at: Int) -> [Standing] {
-  require 0 <= at < @plan.sites.size
-
-  // They're this site's own, and hold its exact chances, rounded.
-  claim result.size == @plan.periods
-  claim standings.are_right(result, rules.allowed_rows(@plan, @plan.sites[at]), @plan.lookback)
-
-  @grouping.group_at(at).standings
-}
-
-spec fn mark_at(plan: Plan, site: Str, period: Int, schedule: Schedule) -> Treatment? {
-  clean.clean_under(try schedule.get(site), period, plan.lookback)
-}
-
-spec fn marks_at(plan: Plan, site: Str, schedule: Schedule) -> [Treatment?] {
-  range_list(0, plan.periods).map(period => mark_at(plan, site, period, schedule))
-}
-
-spec fn values_at(plan: Plan, site: Str, outcomes: [Outcome]) -> [F64?] {
-  range_list(0, plan.periods).map(period => observations.value_at(outcomes, site, period))
 }
