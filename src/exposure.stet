@@ -77,8 +77,9 @@ fn count_openings(calendar: Calendar) -> ByTreatment {
 
   var openings = ByTreatment {}
   for filled in 0..calendar.periods {
+    // Each count is a sum of the other treatment's earlier ones, so the two are proved together.
     invariant holds_openings(calendar, openings.control, :control, filled)
-    invariant holds_openings(calendar, openings.treated, :treated, filled)
+      and holds_openings(calendar, openings.treated, :treated, filled)
 
     for at, next in Treatment.all {
       invariant holds_openings(calendar, openings.control, :control, filled + Int(at > 0))

@@ -50,8 +50,6 @@ proof fn standings_decide(design: Design, at: Int, schedule: Schedule, outcomes:
     marks_at(plan, site, schedule),
     values_at(plan, site, outcomes),
   ) == has_needed_outcomes(plan, site, schedule, outcomes)
-
-  standings_include(design, at)
 }
 
 proof fn same_samples(
