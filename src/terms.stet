@@ -181,7 +181,8 @@ spec fn Design.standings_at(self, at: Int) -> [Standing] {
   claim result.size == @plan.periods
   claim standings.are_right(result, rules.allowed_rows(@plan, @plan.sites[at]), @plan.lookback)
 
-  @grouping.group_at(at).standings
+  // This doesn't call group_at, which is among the code that it checks.
+  @grouping.groups[@grouping.group_of[at]].standings
 }
 
 spec fn rows_of(plan: Plan, schedule: Schedule) -> [List<Treatment>] {
